@@ -1,0 +1,69 @@
+// Turns flowering times into the food that's on offer on each day of the year.
+
+import ./units { DayOfYear, Mg, days_in_year }
+
+// What a plant offers one colony in a day, in milligrams. The limit is a tonne.
+pub type Yield = Int where 0 <= it <= 1_000_000_000
+
+// One flowering of one plant, which may run over the new year. Its yield climbs evenly to the peak
+// day, and falls evenly after it. A plant that flowers in both rainy seasons has two of these.
+pub data Bloom {
+  plant: Text,
+  first_day: DayOfYear,
+  peak_day: DayOfYear,
+  last_day: DayOfYear,
+  // The honey that could be made from its nectar on the peak day.
+  honey_mg: Yield,
+  // The pollen that could be gathered on the peak day.
+  pollen_mg: Yield,
+}
+
+// An amount of each of the colony's two foods.
+pub data Food { honey_mg: Mg = 0, pollen_mg: Mg = 0 }
+
+// The bloom at this index has a peak that isn't between its first and last days.
+pub data PeakOutsideBloom { index: Int, plant: Text }
+
+PeakOutsideBloom is Shown {
+  fn text(self) -> Text { "the peak of {@plant} isn't between its first and last days" }
+}
+
+// The forage around one hive. It's the same every year.
+pub type Calendar { blooms: List<Bloom>, offers: List<Food> } where offers.size == days_in_year
+
+// Blooms may come in any order, and those that overlap add up.
+export fn Calendar.new(blooms: [Bloom]) -> Calendar fails PeakOutsideBloom {
+  if blooms.find_where(bloom => not bloom.covers(bloom.peak_day)) is some(index) {
+    fail PeakOutsideBloom { index, plant: blooms[index].plant }
+  }
+
+  var offers = List<Food>()
+  for day in 1..=days_in_year {
+    offers.push(Food {
+      honey_mg: blooms.sum(bloom => bloom.share(bloom.honey_mg, day)),
+      pollen_mg: blooms.sum(bloom => bloom.share(bloom.pollen_mg, day)),
+    })
+  }
+
+  Calendar { blooms, offers }
+}
+
+// Returns the most that a colony could gather on this day.
+export fn Calendar.offer_on(self, day: DayOfYear) -> Food { @offers[day - 1] }
+
+// Names each plant that's in flower on this day, once.
+export fn Calendar.plants_on(self, day: DayOfYear) -> List<Text> {
+  Set.of(@blooms.filter(bloom => bloom.covers(day)).map(bloom => bloom.plant)).keys()
+}
+
+fn Bloom.days_until(self, day: DayOfYear) -> Int { (day - @first_day).floor_mod(days_in_year) }
+
+fn Bloom.covers(self, day: DayOfYear) -> Bool { @days_until(day) <= @days_until(@last_day) }
+
+fn Bloom.share(self, peak_yield: Yield, day: DayOfYear) -> Mg {
+  if not @covers(day) { return 0 }
+
+  (now, peak, last) = (@days_until(day), @days_until(@peak_day), @days_until(@last_day))
+  if now <= peak { return peak_yield * (now + 1) / (peak + 1) }
+  peak_yield * (last - now + 1) / (last - peak + 1)
+}

@@ -1,0 +1,14 @@
+// The units that the other modules share.
+
+// A number of bees, cells or days.
+pub type Count = Int where it >= 0
+
+// A weight in milligrams. Nectar is always weighed as the honey that it will make.
+pub type Mg = Int where it >= 0
+
+pub const days_in_year = 365
+
+// Day 1 is 1 January. There are no leap days.
+pub type DayOfYear = Int where 1 <= it <= days_in_year
+
+pub fn day_after(day: DayOfYear) -> DayOfYear { day % days_in_year + 1 }
