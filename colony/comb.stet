@@ -1,0 +1,117 @@
+// The comb on one top bar.
+
+import ./units { Count, Mg }
+
+pub const honey_per_cell_mg = 330
+pub const pollen_per_cell_mg = 230
+
+// Cells are counted, and have no positions. Each food is packed into as few cells as will hold it,
+// and a cell that's partly filled is taken.
+pub type Comb {
+  pub readonly cells: Count = 0,
+  // The number of young of each age in days. Those of the last age emerge tomorrow.
+  pub readonly young: List<Count>,
+  pub readonly pollen_mg: Mg = 0,
+  pub readonly honey_mg: Mg = 0,
+  // The part of the honey that has dried and been capped with wax.
+  pub readonly sealed_mg: Mg = 0,
+}
+  // **One thing to a cell.**
+  claim @young.sum()
+      + @pollen_mg.ceil_div(pollen_per_cell_mg)
+      + @honey_mg.ceil_div(honey_per_cell_mg)
+    <= @cells
+  claim @sealed_mg <= @honey_mg and @young.size > 0
+
+// Returns a bare bar, for bees that take this long to grow from egg to adult.
+pub fn Comb.new(growing_days: Count) -> Comb {
+  require growing_days > 0
+  claim result.young.size == growing_days and every count in result.young { count == 0 }
+
+  Comb { young: List.filled(growing_days, 0) }
+}
+
+pub fn Comb.young_cells(self) -> Count { @young.sum() }
+pub fn Comb.pollen_cells(self) -> Count { @pollen_mg.ceil_div(pollen_per_cell_mg) }
+pub fn Comb.honey_cells(self) -> Count { @honey_mg.ceil_div(honey_per_cell_mg) }
+
+pub fn Comb.empty_cells(self) -> Count {
+  @cells - @young_cells() - @pollen_cells() - @honey_cells()
+}
+
+// A comb is ripe when it has no young, and sealed honey fills at least this much of it.
+pub fn Comb.is_ripe(self, ripe_percent: Count) -> Bool {
+  // **The young are never harvested.**
+  claim if result {
+    every count in @young { count == 0 }
+  }
+
+  @young.all(count => count == 0)
+    and @sealed_mg > 0
+    and @sealed_mg * 100 >= @cells * honey_per_cell_mg * ripe_percent
+}
+
+// Makes the young a day older, and returns how many emerge as adults.
+pub fn Comb.grow(edit self) -> Count {
+  // **No bee from nowhere.**
+  claim [0] + old @young == @young + [result]
+
+  emerged = @young.remove(@young.size - 1)
+  @young.insert(0, 0)
+  emerged
+}
+
+// Seals a day's share of the open honey.
+pub fn Comb.ripen(edit self, ripening_days: Count) {
+  require ripening_days > 0
+
+  @sealed_mg += (@honey_mg - @sealed_mg).ceil_div(ripening_days)
+}
+
+// Each of the methods below does as much as it can of what's asked, and returns how much that was.
+
+pub fn Comb.build(edit self, wanted: Count, full_size: Count) -> Count {
+  built = min(wanted, max(full_size - @cells, 0))
+  @cells += built
+  built
+}
+
+pub fn Comb.lay(edit self, eggs: Count) -> Count {
+  laid = min(eggs, @empty_cells())
+  @young[0] += laid
+  laid
+}
+
+pub fn Comb.lose_young(edit self, age: Count, count: Count) -> Count {
+  require age < @young.size
+
+  lost = min(count, @young[age])
+  @young[age] -= lost
+  lost
+}
+
+pub fn Comb.store_pollen(edit self, offered_mg: Mg) -> Mg {
+  stored = min(offered_mg, (@pollen_cells() + @empty_cells()) * pollen_per_cell_mg - @pollen_mg)
+  @pollen_mg += stored
+  stored
+}
+
+pub fn Comb.store_honey(edit self, offered_mg: Mg) -> Mg {
+  stored = min(offered_mg, (@honey_cells() + @empty_cells()) * honey_per_cell_mg - @honey_mg)
+  @honey_mg += stored
+  stored
+}
+
+pub fn Comb.take_pollen(edit self, wanted_mg: Mg) -> Mg {
+  taken = min(wanted_mg, @pollen_mg)
+  @pollen_mg -= taken
+  taken
+}
+
+// The bees use open honey before they uncap any.
+pub fn Comb.take_honey(edit self, wanted_mg: Mg) -> Mg {
+  taken = min(wanted_mg, @honey_mg)
+  @honey_mg -= taken
+  @sealed_mg = min(@sealed_mg, @honey_mg)
+  taken
+}
