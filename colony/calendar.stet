@@ -1,6 +1,6 @@
 // Turns flowering times into the food that's on offer on each day of the year.
 
-import ./units { DayOfYear, Mg, days_in_year }
+import ./units { DayOfYear, Food, Mg, days_in_year }
 
 // What a plant offers one colony in a day, in milligrams. The limit is a tonne.
 pub type Yield = Int where 0 <= it <= 1_000_000_000
@@ -17,9 +17,6 @@ pub data Bloom {
   // The pollen that could be gathered on the peak day.
   pollen_mg: Yield,
 }
-
-// An amount of each of the colony's two foods.
-pub data Food { honey_mg: Mg = 0, pollen_mg: Mg = 0 }
 
 // The bloom at this index has a peak that isn't between its first and last days.
 pub data PeakOutsideBloom { index: Int, plant: Text }

@@ -6,6 +6,9 @@ pub type Count = Int where it >= 0
 // A weight in milligrams. Nectar is always weighed as the honey that it will make.
 pub type Mg = Int where it >= 0
 
+// An amount of each of the colony's two foods.
+pub data Food { honey_mg: Mg = 0, pollen_mg: Mg = 0 }
+
 pub const days_in_year = 365
 
 // Day 1 is 1 January. There are no leap days.
