@@ -1,0 +1,51 @@
+// The adult bees, by age.
+
+import ./units { Count }
+
+pub type Adults { by_age: List<Count> } where by_age.size > 0
+
+// The bees of a starting colony are spread evenly over the ages, with any odd ones among the
+// youngest.
+pub fn Adults.new(count: Count, life_days: Count) -> Adults {
+  require life_days > 0
+  claim result.total() == count
+
+  var by_age = List<Count>(), left: Count = count
+  for age in 0..life_days {
+    invariant by_age.size == age and by_age.sum() + left == count
+    invariant if age == life_days { left == 0 }
+
+    of_this_age = left.ceil_div(life_days - age)
+    by_age.push(of_this_age)
+    left -= of_this_age
+  }
+
+  Adults { by_age }
+}
+
+pub spec fn Adults.total(self) -> Int { @by_age.sum() }
+
+pub fn Adults.count(self) -> Count { @by_age.sum() }
+
+// Makes everyone a day older, takes in the bees that have emerged, and returns how many die of age.
+pub fn Adults.grow(edit self, emerged: Count) -> Count {
+  claim @total() == (old self).total() + emerged - result
+
+  died = @by_age.remove(@by_age.size - 1)
+  @by_age.insert(0, emerged)
+  died
+}
+
+// Removes the oldest bees, and returns how many there were to remove.
+pub fn Adults.lose(edit self, count: Count) -> Count {
+  claim result == min(count, (old self).total()) and @total() == (old self).total() - result
+
+  var left: Count = count
+  for edit bees in reverse @by_age {
+    lost = min(left, bees)
+    bees -= lost
+    left -= lost
+  }
+
+  count - left
+}
