@@ -1,0 +1,58 @@
+const usual = Rates {}
+const plenty = Food { honey_mg: 1_000_000, pollen_mg: 500_000 }
+
+// It eats 150 g of honey and 50 g of pollen a day.
+const colony = Census {
+  adults: 10_000,
+  larvae: 2000,
+  stores: Food {},
+  empty_cells: 4000,
+  unbuilt_cells: 50_000,
+}
+
+expect colony.appetite(usual) == Food { honey_mg: 150_000, pollen_mg: 50_000 }
+
+test "jobs follow the young, the room and the flowers" {
+  expect colony.jobs_wanted(plenty, usual)
+    == Jobs { nurses: 1000, builders: 1875, nectar_foragers: 8334, pollen_foragers: 4500 }
+  expect colony.jobs_wanted(Food {}, usual)
+    == Jobs { nurses: 1000, builders: 0, nectar_foragers: 0, pollen_foragers: 0 }
+}
+
+test "a colony with pollen in store gathers no more" {
+  expect Census { ..colony, stores: plenty }.jobs_wanted(plenty, usual).pollen_foragers == 0
+}
+
+test "the haul is limited by the foragers and by the flowers" {
+  jobs = Jobs { nurses: 0, builders: 0, nectar_foragers: 10, pollen_foragers: 9000 }
+  expect haul(jobs, plenty, usual) == Food { honey_mg: 1200, pollen_mg: 500_000 }
+}
+
+test "comb is built only from spare nectar, and only when room is short" {
+  expect Census { ..colony, stores: plenty }.cells_wanted(150_000, usual) == 0
+  expect colony.cells_wanted(150_000 + 3 * 105, usual) == 3
+  expect Census { ..colony, empty_cells: 5000 }.cells_wanted(1_000_000, usual) == 0
+  expect Census { ..colony, unbuilt_cells: 7 }.cells_wanted(1_000_000, usual) == 7
+}
+
+test "laying is limited by the queen, the nurses, the pollen and the honey" {
+  expect Census { ..colony, adults: 20_000 }.eggs_wanted(plenty, usual) == 1200
+  expect colony.eggs_wanted(plenty, usual) == 1000
+  expect colony.eggs_wanted(Food { ..plenty, pollen_mg: 12_500 }, usual) == 100
+  expect colony.eggs_wanted(Food { ..plenty, honey_mg: 125_000 }, usual) == 100
+}
+
+test "in a dearth, only a colony with honey to spare goes on laying" {
+  pollen = Food { pollen_mg: 500_000 }
+  expect Census { ..colony, stores: Food { honey_mg: 3_000_000 } }.eggs_wanted(pollen, usual) == 0
+  expect Census { ..colony, stores: Food { honey_mg: 9_000_000 } }.eggs_wanted(pollen, usual) == 400
+}
+
+test "adults eat first, and larvae need both foods and a nurse" {
+  expect colony.fed(plenty, usual) == Fed { adults: 10_000, larvae: 2000 }
+  expect colony.fed(Food { ..plenty, honey_mg: 100_250 }, usual)
+    == Fed { adults: 10_000, larvae: 10 }
+  expect colony.fed(Food { ..plenty, honey_mg: 95 }, usual) == Fed { adults: 9, larvae: 0 }
+  expect colony.fed(Food { ..plenty, pollen_mg: 50 }, usual) == Fed { adults: 10_000, larvae: 2 }
+  expect Census { ..colony, adults: 4 }.fed(plenty, usual) == Fed { adults: 4, larvae: 8 }
+}
