@@ -1,5 +1,209 @@
 // Raises a bee colony in a top-bar hive, a day at a time, for a program in Rust.
 
-import ./colony/calendar
+import ./colony/adults { Adults }
+import ./colony/calendar { Calendar }
+import ./colony/combs { Combs }
+import ./colony/jobs { Jobs, share_out }
+import ./colony/needs { Census, haul }
+import ./colony/rates { Rates }
+import ./colony/units { Count, DayOfYear, Food, Mg, day_after }
 
-pub type Calendar = calendar.Calendar
+pub type Bars = Int where 1 <= it <= 200
+pub type Cells = Int where 1 <= it <= 100_000
+pub type Bees = Int where 1 <= it <= 1_000_000
+
+// The defaults are for a Kenya top-bar hive, whose full comb holds about 2 kg of honey.
+pub data HiveSize {
+  bars: Bars = 24,
+  // The cells on both sides of a full comb.
+  cells_per_comb: Cells = 6000,
+}
+
+// The colony that moves in. It has a laying queen, and no young yet.
+pub data Start {
+  // The first day that it will live through.
+  day: DayOfYear,
+  adults: Bees,
+  // The full combs that are already built.
+  combs: Count = 0,
+  // The food that's already in those combs. The honey is sealed.
+  stores: Food = Food {},
+}
+
+pub type BadStart = more_combs_than_bars | stores_overflow
+
+BadStart is Shown {
+  fn text(self) -> Text {
+    match self {
+      :more_combs_than_bars => "the hive has fewer bars than starting combs"
+      :stores_overflow => "the starting stores don't fit in the starting combs"
+    }
+  }
+}
+
+// The bees at each stage of life.
+pub data Population { eggs: Count, larvae: Count, pupae: Count, adults: Count }
+
+// What happened in one day, and how it left the colony.
+pub data Day {
+  day: DayOfYear,
+  jobs: Jobs,
+  eggs_laid: Count,
+  // The young that died for lack of food or care.
+  young_lost: Count,
+  emerged: Count,
+  // The adults that died of age, of hunger or in the field.
+  died: Count,
+  gathered: Food,
+  eaten: Food,
+  // The food that was gathered, and lost for lack of an empty cell.
+  wasted: Food,
+  cells_built: Count,
+  // The honey that went into those cells' wax.
+  wax_honey_mg: Mg,
+  population: Population,
+  stores: Food,
+}
+
+// A hive and its colony.
+pub type Hive { calendar: Calendar, rates: Rates, today: DayOfYear, combs: Combs, adults: Adults }
+  claim @combs.growing_days == @rates.egg_days + @rates.larva_days + @rates.pupa_days
+
+// The hive keeps its own copy of the calendar.
+export fn Hive.new(calendar: Calendar, size: HiveSize, rates: Rates, start: Start) -> Hive
+    fails BadStart {
+  // **No bee from nowhere.**
+  claim if succeeds { result.adults.total() == start.adults }
+  claim if succeeds {
+    every comb in result.combs.bars {
+      every count in comb.young { count == 0 }
+    }
+  }
+
+  // **No food from nowhere.**
+  claim if succeeds { result.stores() == start.stores }
+
+  if start.combs > size.bars { fail :more_combs_than_bars }
+
+  var combs = Combs.new(size.bars, size.cells_per_comb, rates.growing_days())
+  _ = combs.build(start.combs * size.cells_per_comb)
+  if combs.store(start.stores) != start.stores { fail :stores_overflow }
+
+  combs.ripen(1)
+  Hive {
+    calendar,
+    rates,
+    today: start.day,
+    combs,
+    adults: Adults.new(start.adults, rates.adult_days),
+  }
+}
+
+// The day that the colony will live through next.
+export fn Hive.today(self) -> DayOfYear { @today }
+
+export fn Hive.stores(self) -> Food { @combs.stores() }
+
+export fn Hive.population(self) -> Population {
+  Population {
+    eggs: @combs.young_between(0, @rates.egg_days),
+    larvae: @combs.young_between(@rates.egg_days, @rates.capping_age()),
+    pupae: @combs.young_between(@rates.capping_age(), @rates.growing_days()),
+    adults: @adults.count(),
+  }
+}
+
+// Takes the colony through today.
+export fn Hive.live_day(edit self) -> Day {
+  // **No bee from nowhere.** Only fully grown young become adults, and the young of each age were a
+  // day younger yesterday, on the same comb.
+  claim result.emerged == (old @combs).fully_grown()
+  claim @adults.total() == (old @adults).total() + result.emerged - result.died
+  claim result.population.adults == @adults.total()
+  claim every bar in 0..@combs.bars.size {
+    every age in 1..@combs.growing_days {
+      @combs.bars[bar].young[age] <= (old @combs).bars[bar].young[age - 1]
+    }
+  }
+
+  // **No food from nowhere.**
+  claim @combs.honey()
+    == (old @combs).honey()
+      + result.gathered.honey_mg
+      - result.eaten.honey_mg
+      - result.wasted.honey_mg
+      - result.wax_honey_mg
+  claim @combs.pollen()
+    == (old @combs).pollen()
+      + result.gathered.pollen_mg
+      - result.eaten.pollen_mg
+      - result.wasted.pollen_mg
+  claim result.gathered.honey_mg <= @calendar.offer_on(old @today).honey_mg
+  claim result.gathered.pollen_mg <= @calendar.offer_on(old @today).pollen_mg
+  claim result.stores == @stores()
+
+  // **Cut wax is paid for,** as all wax is.
+  claim @combs.cells() == (old @combs).cells() + result.cells_built
+  claim result.wax_honey_mg == result.cells_built * @rates.cell_wax_mg * @rates.honey_per_wax
+
+  day = @today
+  @today = day_after(day)
+  @combs.ripen(@rates.ripening_days)
+  emerged = @combs.grow()
+  var died = @adults.grow(emerged)
+
+  morning = @census()
+  offer = @calendar.offer_on(day)
+  jobs = share_out(morning.adults, morning.jobs_wanted(offer, @rates))
+  gathered = haul(jobs, offer, @rates)
+
+  // The colony eats its stores before the day's haul, which moves honey out of the queen's way.
+  fed = morning.fed(gathered, @rates)
+  eaten = fed.meal(@rates)
+  left_over = gathered.plus(@combs.withdraw(eaten)).minus(eaten)
+  died += @adults.lose(morning.adults - fed.adults)
+  died += @adults.lose(jobs.foragers() * @rates.forager_loss_percent / 100)
+  young_lost = @lose_neglected_young(morning.larvae - fed.larvae)
+
+  can_build = jobs.builders * @rates.builder_wax_mg / @rates.cell_wax_mg
+  cells_built = @combs.build(min(can_build, morning.cells_wanted(gathered.honey_mg, @rates)))
+  wax_honey_mg = cells_built * @rates.cell_cost_mg()
+  eggs_laid = @combs.lay(@census().eggs_wanted(gathered, @rates))
+  to_store = left_over.minus(Food { honey_mg: wax_honey_mg })
+  wasted = to_store.minus(@combs.store(to_store))
+
+  Day {
+    day,
+    jobs,
+    eggs_laid,
+    young_lost,
+    emerged,
+    died,
+    gathered,
+    eaten,
+    wasted,
+    cells_built,
+    wax_honey_mg,
+    population: @population(),
+    stores: @stores(),
+  }
+}
+
+fn Hive.census(self) -> Census {
+  Census {
+    adults: @adults.count(),
+    larvae: @combs.young_between(@rates.egg_days, @rates.capping_age()),
+    stores: @stores(),
+    empty_cells: @combs.empty_cells(),
+    unbuilt_cells: @combs.unbuilt_cells(),
+  }
+}
+
+// The youngest larvae are given up first. With no adults to keep them warm, all the young die.
+fn Hive.lose_neglected_young(edit self, unfed_larvae: Count) -> Count {
+  if @adults.count() > 0 {
+    return @combs.lose_young(@rates.egg_days, @rates.capping_age(), unfed_larvae)
+  }
+
+  @combs.lose_young(0, @rates.growing_days(), @combs.young_between(0, @rates.growing_days()))
+}

@@ -56,25 +56,30 @@ pub spec fn Combs.has_young_of(self, other: Combs) -> Bool {
     and every bar in 0..@bars.size { @bars[bar].young == other.bars[bar].young }
 }
 
-// Makes the young and the honey a day older, and returns how many adults emerge.
-pub fn Combs.grow(edit self, ripening_days: Count) -> Count {
-  require ripening_days > 0
+pub spec fn Combs.has_food_of(self, other: Combs) -> Bool {
+  @honey() == other.honey() and @pollen() == other.pollen()
+}
+
+// Makes the young a day older, and returns how many adults emerge.
+pub fn Combs.grow(edit self) -> Count {
   claim result == (old self).fully_grown()
   claim every bar in 0..@bars.size {
     every age in 1..@growing_days { @bars[bar].young[age] == (old @bars)[bar].young[age - 1] }
   }
 
-  claim @honey() == (old self).honey()
-    and @pollen() == (old self).pollen()
-    and @cells() == (old self).cells()
+  claim @has_food_of(old self) and @cells() == (old self).cells()
 
   var emerged = 0
-  for edit comb in @bars {
-    emerged += comb.grow()
-    comb.ripen(ripening_days)
-  }
-
+  for edit comb in @bars { emerged += comb.grow() }
   emerged
+}
+
+pub fn Combs.ripen(edit self, ripening_days: Count) {
+  require ripening_days > 0
+  claim @has_young_of(old self) and @has_food_of(old self) and @cells() == (old self).cells()
+  claim @fully_grown() == (old self).fully_grown()
+
+  for edit comb in @bars { comb.ripen(ripening_days) }
 }
 
 // Each of the methods below does as much as it can of what's asked, and returns how much that was.
@@ -82,8 +87,7 @@ pub fn Combs.grow(edit self, ripening_days: Count) -> Count {
 // The bees finish one comb before they begin the next.
 pub fn Combs.build(edit self, wanted: Count) -> Count {
   claim result <= wanted and @cells() == (old self).cells() + result
-  claim @has_young_of(old self)
-  claim @honey() == (old self).honey() and @pollen() == (old self).pollen()
+  claim @has_young_of(old self) and @has_food_of(old self)
 
   var left: Count = wanted
   for edit comb in @bars { left -= comb.build(left, @full_size) }
@@ -95,70 +99,53 @@ pub fn Combs.lay(edit self, eggs: Count) -> Count {
     every age in 1..@growing_days { @bars[bar].young[age] == (old @bars)[bar].young[age] }
   }
 
-  claim @honey() == (old self).honey()
-    and @pollen() == (old self).pollen()
-    and @cells() == (old self).cells()
+  claim @has_food_of(old self) and @cells() == (old self).cells()
 
   var left: Count = eggs
   for edit comb in @bars { left -= comb.lay(left) }
   eggs - left
 }
 
-// Gives up young of one age, from the edge of the nest inward.
-pub fn Combs.lose_young(edit self, age: Count, count: Count) -> Count {
-  require age < @growing_days
-  claim result <= count
+// Gives up young that are at least `from` days old and less than `to`. The youngest go first, and
+// among those of one age, the farthest from the entrance.
+pub fn Combs.lose_young(edit self, from: Count, to: Count, count: Count) -> Count {
+  require to <= @growing_days
   claim every bar in 0..@bars.size {
-    every each in 0..@growing_days { @bars[bar].young[each] <= (old @bars)[bar].young[each] }
+    every age in 0..@growing_days { @bars[bar].young[age] <= (old @bars)[bar].young[age] }
   }
 
-  claim @honey() == (old self).honey()
-    and @pollen() == (old self).pollen()
-    and @cells() == (old self).cells()
+  claim @has_food_of(old self) and @cells() == (old self).cells()
 
   var left: Count = count
-  for edit comb in reverse @bars { left -= comb.lose_young(age, left) }
+  for age in from..to {
+    for edit comb in reverse @bars { left -= comb.lose_young(age, left) }
+  }
+
   count - left
 }
 
-pub fn Combs.store_pollen(edit self, offered_mg: Mg) -> Mg {
-  claim result <= offered_mg and @pollen() == (old self).pollen() + result
-  claim @has_young_of(old self)
-  claim @honey() == (old self).honey() and @cells() == (old self).cells()
+pub fn Combs.store(edit self, offered: Food) -> Food {
+  claim @honey() == (old self).honey() + result.honey_mg
+  claim @pollen() == (old self).pollen() + result.pollen_mg
+  claim @has_young_of(old self) and @cells() == (old self).cells()
 
-  var left: Mg = offered_mg
-  for edit comb in @bars { left -= comb.store_pollen(left) }
-  offered_mg - left
+  var left = offered
+  for edit comb in @bars { left.pollen_mg -= comb.store_pollen(left.pollen_mg) }
+  for edit comb in reverse @bars { left.honey_mg -= comb.store_honey(left.honey_mg) }
+  offered.minus(left)
 }
 
-pub fn Combs.store_honey(edit self, offered_mg: Mg) -> Mg {
-  claim result <= offered_mg and @honey() == (old self).honey() + result
-  claim @has_young_of(old self)
-  claim @pollen() == (old self).pollen() and @cells() == (old self).cells()
+// Each food is used from the end where it doesn't belong, which makes room for the queen and clears
+// the honey combs of pollen.
+pub fn Combs.withdraw(edit self, wanted: Food) -> Food {
+  claim result.honey_mg == min(wanted.honey_mg, (old self).honey())
+  claim result.pollen_mg == min(wanted.pollen_mg, (old self).pollen())
+  claim @honey() == (old self).honey() - result.honey_mg
+  claim @pollen() == (old self).pollen() - result.pollen_mg
+  claim @has_young_of(old self) and @cells() == (old self).cells()
 
-  var left: Mg = offered_mg
-  for edit comb in reverse @bars { left -= comb.store_honey(left) }
-  offered_mg - left
-}
-
-// Pollen is used from the back, which clears the honey combs of it.
-pub fn Combs.take_pollen(edit self, wanted_mg: Mg) -> Mg {
-  claim result == min(wanted_mg, (old self).pollen()) and @pollen() == (old self).pollen() - result
-  claim @has_young_of(old self)
-  claim @honey() == (old self).honey() and @cells() == (old self).cells()
-
-  var left: Mg = wanted_mg
-  for edit comb in reverse @bars { left -= comb.take_pollen(left) }
-  wanted_mg - left
-}
-
-// Honey is used from the front, which makes room for the queen.
-pub fn Combs.take_honey(edit self, wanted_mg: Mg) -> Mg {
-  claim result == min(wanted_mg, (old self).honey()) and @honey() == (old self).honey() - result
-  claim @has_young_of(old self)
-  claim @pollen() == (old self).pollen() and @cells() == (old self).cells()
-
-  var left: Mg = wanted_mg
-  for edit comb in @bars { left -= comb.take_honey(left) }
-  wanted_mg - left
+  var left = wanted
+  for edit comb in reverse @bars { left.pollen_mg -= comb.take_pollen(left.pollen_mg) }
+  for edit comb in @bars { left.honey_mg -= comb.take_honey(left.honey_mg) }
+  wanted.minus(left)
 }

@@ -15,8 +15,8 @@ test "combs are built one after another, until the bars run out" {
 test "young go at the front, pollen beside them, and honey at the back" {
   var combs = partly_built()
   expect combs.lay(12) == 12
-  expect combs.store_pollen(2 * 230) == 2 * 230
-  expect combs.store_honey(6 * 330) == 6 * 330
+  food = Food { honey_mg: 6 * 330, pollen_mg: 2 * 230 }
+  expect combs.store(food) == food
   expect combs.bars.map(comb => comb.young_cells()) == [10, 2, 0, 0]
   expect combs.bars.map(comb => comb.pollen_cells()) == [0, 2, 0, 0]
   expect combs.bars.map(comb => comb.honey_cells()) == [0, 1, 5, 0]
@@ -25,18 +25,18 @@ test "young go at the front, pollen beside them, and honey at the back" {
 
 test "honey is eaten from the front, and no more than there is" {
   var combs = partly_built()
-  expect combs.store_honey(1_000_000) == 25 * 330
-  expect combs.take_honey(12 * 330) == 12 * 330
+  expect combs.store(Food { honey_mg: 1_000_000 }).honey_mg == 25 * 330
+  expect combs.withdraw(Food { honey_mg: 12 * 330 }).honey_mg == 12 * 330
   expect combs.bars.map(comb => comb.honey_cells()) == [0, 8, 5, 0]
-  expect combs.take_honey(1_000_000) == 13 * 330
+  expect combs.withdraw(Food { honey_mg: 1_000_000 }).honey_mg == 13 * 330
 }
 
 test "young on every comb emerge together, less those that were lost" {
   var combs = partly_built()
   _ = combs.lay(15)
-  expect combs.grow(1) == 0
+  expect combs.grow() == 0
   expect combs.young_between(1, 2) == 15
-  expect combs.lose_young(1, 6) == 6
+  expect combs.lose_young(1, 2, 6) == 6
   expect combs.bars.map(comb => comb.young_cells()) == [9, 0, 0, 0]
-  expect [combs.grow(1), combs.grow(1)] == [0, 9]
+  expect [combs.grow(), combs.grow()] == [0, 9]
 }

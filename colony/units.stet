@@ -9,6 +9,14 @@ pub type Mg = Int where it >= 0
 // An amount of each of the colony's two foods.
 pub data Food { honey_mg: Mg = 0, pollen_mg: Mg = 0 }
 
+pub fn Food.plus(self, other: Food) -> Food {
+  Food { honey_mg: @honey_mg + other.honey_mg, pollen_mg: @pollen_mg + other.pollen_mg }
+}
+
+pub fn Food.minus(self, other: Food) -> Food {
+  Food { honey_mg: @honey_mg - other.honey_mg, pollen_mg: @pollen_mg - other.pollen_mg }
+}
+
 pub const days_in_year = 365
 
 // Day 1 is 1 January. There are no leap days.

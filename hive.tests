@@ -1,0 +1,76 @@
+import ./colony/calendar { Bloom }
+import ./samples { colony_in_dearth, live, new_colony, two_seasons }
+
+test "a start that doesn't fit the hive is refused" {
+  size = HiveSize { bars: 2, cells_per_comb: 10 }
+  start = Start { day: 1, adults: 1, combs: 2, stores: Food { honey_mg: 20 * 330 } }
+  expect Hive.new(two_seasons(), size, Rates {}, start).stores() == start.stores
+  expect Hive.new(
+    two_seasons(),
+    size,
+    Rates {},
+    Start { ..start, combs: 3 },
+  ) fails :more_combs_than_bars
+  expect Hive.new(two_seasons(), size, Rates {}, Start { ..start, combs: 1 }) fails :stores_overflow
+}
+
+test "the first eggs become larvae, pupae and adults on time" {
+  var hive = new_colony()
+  days = live(edit hive, 20)
+  first_eggs = days[0].eggs_laid
+  expect first_eggs > 0
+  expect days[2].population.larvae == 0 and days[3].population.larvae == first_eggs
+  expect days[7].population.pupae == 0 and days[8].population.pupae == first_eggs
+  expect days[..19].all(day => day.emerged == 0) and days[19].emerged == first_eggs
+}
+
+test "a colony builds and stores in the rains, and lives on its stores between them" {
+  var hive = new_colony()
+  rains = live(edit hive, 90)
+  expect rains[89].population.adults > 16_000 and rains[89].stores.honey_mg > 10_000_000
+
+  dry = live(edit hive, 70)
+  expect dry.all(day => day.cells_built == 0)
+  expect dry[69].stores.honey_mg < dry[0].stores.honey_mg
+  expect 0 < dry[69].population.adults < dry[0].population.adults
+}
+
+test "a colony with no food dies, and stays dead" {
+  var hive = colony_in_dearth(100_000)
+  expect live(edit hive, 3).map(day => day.population.adults) == [9800, 200, 0]
+}
+
+test "the young die with the last adult" {
+  var hive = new_colony()
+  _ = live(edit hive, 12)
+  hive.adults = Adults.new(0, 50)
+  day = hive.live_day()
+  expect day.young_lost > 0
+    and day.population == Population { eggs: 0, larvae: 0, pupae: 0, adults: 0 }
+}
+
+test "the year wraps round" {
+  var hive = colony_in_dearth(0)
+  expect live(edit hive, 366)[364..].map(day => day.day) == [365, 1]
+}
+
+fn Population.everyone(self) -> Int { @eggs + @larvae + @pupae + @adults }
+
+test "whatever the rates, every bee is accounted for" (
+  rates: Rates,
+  size: HiveSize,
+  adults: Bees,
+  bloom: Bloom,
+) {
+  calendar = Calendar.new([Bloom { ..bloom, peak_day: bloom.first_day }])
+  var hive = Hive.new(calendar, size, rates, Start { day: bloom.first_day, adults })
+  var alive: Int = adults
+  days = live(edit hive, 40)
+  for at, day in days {
+    alive += day.eggs_laid - day.young_lost - day.died
+    expect day.population.everyone() == alive
+
+    laid_at = at - rates.egg_days - rates.larva_days - rates.pupa_days
+    expect day.emerged <= if laid_at < 0 { 0 } else { days[laid_at].eggs_laid }
+  }
+}
