@@ -3,6 +3,7 @@
 import ./colony/adults { Adults }
 import ./colony/calendar { Calendar }
 import ./colony/combs { Combs }
+import ./colony/harvest { Harvest, WaxCost, choose_bars, cut_bars, wax_cost }
 import ./colony/jobs { Jobs, share_out }
 import ./colony/needs { Census, haul }
 import ./colony/rates { Rates }
@@ -44,6 +45,29 @@ BadStart is Shown {
 // The bees at each stage of life.
 pub data Population { eggs: Count, larvae: Count, pupae: Count, adults: Count }
 
+// One bar's comb. Its cells are counted by what they hold.
+pub data CombView {
+  young_cells: Count,
+  pollen_cells: Count,
+  honey_cells: Count,
+  empty_cells: Count,
+  honey_mg: Mg,
+  // The part of the honey that's capped with wax.
+  sealed_mg: Mg,
+  is_ripe: Bool,
+}
+
+pub type BadCut = no_such_bar(Int) | holds_young(Int)
+
+BadCut is Shown {
+  fn text(self) -> Text {
+    match self {
+      :no_such_bar(bar) => "the hive has no bar {bar}"
+      :holds_young(bar) => "the comb on bar {bar} holds young"
+    }
+  }
+}
+
 // What happened in one day, and how it left the colony.
 pub data Day {
   day: DayOfYear,
@@ -63,6 +87,9 @@ pub data Day {
   wax_honey_mg: Mg,
   population: Population,
   stores: Food,
+  ripe_bars: List<Int>,
+  // The wax that was cut at harvest, and hasn't been replaced yet.
+  still_to_rebuild: WaxCost,
 }
 
 // A hive and its colony.
@@ -113,6 +140,104 @@ export fn Hive.population(self) -> Population {
   }
 }
 
+// Lists every bar, from bar 0 at the entrance to the back of the hive.
+export fn Hive.combs(self) -> List<CombView> {
+  // **One thing to a cell.**
+  claim result.size == @combs.bars.size
+  claim every bar, view in result {
+    view.young_cells + view.pollen_cells + view.honey_cells + view.empty_cells
+      == @combs.bars[bar].cells
+  }
+
+  // **The young are never harvested.**
+  claim every view in result {
+    if view.is_ripe { view.young_cells == 0 }
+  }
+
+  @combs.bars.map(comb => CombView {
+    young_cells: comb.young_cells(),
+    pollen_cells: comb.pollen_cells(),
+    honey_cells: comb.honey_cells(),
+    empty_cells: comb.empty_cells(),
+    honey_mg: comb.honey_mg,
+    sealed_mg: comb.sealed_mg,
+    is_ripe: comb.is_ripe(@rates.ripe_percent),
+  })
+}
+
+// Lists the bars whose combs are ready to harvest, whether or not the colony can spare them.
+export fn Hive.ripe_bars(self) -> List<Int> {
+  // **The young are never harvested.**
+  claim every bar in result { @combs.can_cut(bar) }
+
+  var ripe = List<Int>()
+  for bar, comb in @combs.bars {
+    if comb.is_ripe(@rates.ripe_percent) { ripe.push(bar) }
+  }
+
+  ripe
+}
+
+// Recommends ripe combs to cut today, so that at least `leave_mg` of honey stays in the hive, and
+// says what cutting them would do. Nothing is cut.
+export fn Hive.advise_harvest(self, leave_mg: Mg) -> Harvest {
+  // **The young are never harvested.**
+  claim every bar in result.bars {
+    @combs.can_cut(bar) and @combs.bars[bar].is_ripe(@rates.ripe_percent)
+  }
+
+  // **What I asked to leave is left,** but no ripe comb is left without need.
+  claim @combs.honey_on(result.bars) <= max(@combs.honey() - leave_mg, 0)
+  claim result.left.honey_mg >= min(leave_mg, @combs.honey())
+  claim every bar in 0..@combs.bars.size {
+    if @combs.bars[bar].is_ripe(@rates.ripe_percent) and not result.bars.has(bar) {
+      @combs.honey_on(result.bars) + @combs.bars[bar].honey_mg > @combs.honey() - leave_mg
+    }
+  }
+
+  var combs = copy @combs
+  cut_bars(edit combs, choose_bars(@combs, leave_mg, @rates), @rates)
+}
+
+// Cuts the combs on these bars, ripe or not. If any bar is refused, nothing is cut.
+export fn Hive.harvest(edit self, bars: [Int]) -> Harvest fails BadCut {
+  // **The young are never harvested.**
+  claim succeeds == every bar in bars { (old @combs).can_cut(bar) }
+  claim if fails { identical(self, old self) }
+  claim @combs.has_young_of(old @combs) and identical(@adults, old @adults)
+
+  // **No food from nowhere,** and no more is taken than those combs held.
+  claim if succeeds {
+    @combs.honey() == (old @combs).honey() - result.taken.honey_mg
+      and @combs.pollen() == (old @combs).pollen() - result.taken.pollen_mg
+      and result.taken.honey_mg <= (old @combs).honey_on(bars)
+  }
+
+  // **Cut wax is paid for,** at the price that `live_day` charges.
+  claim if succeeds {
+    @combs.cells() == (old @combs).cells() - result.rebuilding.cells
+      and result.rebuilding.honey_mg
+        == result.rebuilding.cells * @rates.cell_wax_mg * @rates.honey_per_wax
+  }
+
+  for bar in bars {
+    comb = @combs.bars.get(bar) else fail :no_such_bar(bar)
+    if comb.has_young() { fail :holds_young(bar) }
+  }
+
+  cut_bars(edit @combs, bars, @rates)
+}
+
+// Cuts the combs that `advise_harvest` recommends.
+export fn Hive.harvest_leaving(edit self, leave_mg: Mg) -> Harvest {
+  // **What I asked to leave is left.**
+  claim @combs.honey() >= min(leave_mg, (old @combs).honey())
+  claim @combs.honey() == (old @combs).honey() - result.taken.honey_mg
+  claim @combs.has_young_of(old @combs) and identical(@adults, old @adults)
+
+  @harvest(@advise_harvest(leave_mg).bars) catch _ { panic("advised combs can always be cut") }
+}
+
 // Takes the colony through today.
 export fn Hive.live_day(edit self) -> Day {
   // **No bee from nowhere.** Only fully grown young become adults, and the young of each age were a
@@ -141,6 +266,9 @@ export fn Hive.live_day(edit self) -> Day {
   claim result.gathered.honey_mg <= @calendar.offer_on(old @today).honey_mg
   claim result.gathered.pollen_mg <= @calendar.offer_on(old @today).pollen_mg
   claim result.stores == @stores()
+
+  // **The young are never harvested.**
+  claim every bar in result.ripe_bars { @combs.can_cut(bar) }
 
   // **Cut wax is paid for,** as all wax is.
   claim @combs.cells() == (old @combs).cells() + result.cells_built
@@ -186,6 +314,8 @@ export fn Hive.live_day(edit self) -> Day {
     wax_honey_mg,
     population: @population(),
     stores: @stores(),
+    ripe_bars: @ripe_bars(),
+    still_to_rebuild: wax_cost(@combs.cells_to_rebuild, @rates),
   }
 }
 

@@ -39,6 +39,8 @@ pub fn Comb.empty_cells(self) -> Count {
   @cells - @young_cells() - @pollen_cells() - @honey_cells()
 }
 
+pub fn Comb.has_young(self) -> Bool { @young.any(count => count > 0) }
+
 // A comb is ripe when it has no young, and sealed honey fills at least this much of it.
 pub fn Comb.is_ripe(self, ripe_percent: Count) -> Bool {
   // **The young are never harvested.**
@@ -46,7 +48,7 @@ pub fn Comb.is_ripe(self, ripe_percent: Count) -> Bool {
     every count in @young { count == 0 }
   }
 
-  @young.all(count => count == 0)
+  not @has_young()
     and @sealed_mg > 0
     and @sealed_mg * 100 >= @cells * honey_per_cell_mg * ripe_percent
 }

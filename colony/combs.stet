@@ -8,6 +8,8 @@ pub type Combs {
   pub readonly bars: List<Comb>,
   pub readonly full_size: Count,
   pub readonly growing_days: Count,
+  // The cells that were cut at harvest, less those that have been built since.
+  pub readonly cells_to_rebuild: Count = 0,
 }
   claim @growing_days > 0
   claim every comb in @bars {
@@ -60,6 +62,24 @@ pub spec fn Combs.has_food_of(self, other: Combs) -> Bool {
   @honey() == other.honey() and @pollen() == other.pollen()
 }
 
+pub spec fn Combs.honey_on(self, bars: [Int]) -> Int {
+  bars.sum(bar => @bars.get(bar)?.honey_mg else 0)
+}
+
+pub spec fn Combs.can_cut(self, bar: Int) -> Bool {
+  0 <= bar < @bars.size and every count in @bars[bar].young { count == 0 }
+}
+
+// Cuts a comb from its bar, and returns it.
+pub fn Combs.cut(edit self, bar: Int) -> Comb {
+  // **The young are never harvested.**
+  proved require @can_cut(bar)
+
+  comb = replace(edit @bars[bar], Comb.new(@growing_days))
+  @cells_to_rebuild += comb.cells
+  comb
+}
+
 // Makes the young a day older, and returns how many adults emerge.
 pub fn Combs.grow(edit self) -> Count {
   claim result == (old self).fully_grown()
@@ -91,7 +111,9 @@ pub fn Combs.build(edit self, wanted: Count) -> Count {
 
   var left: Count = wanted
   for edit comb in @bars { left -= comb.build(left, @full_size) }
-  wanted - left
+  built = wanted - left
+  @cells_to_rebuild = max(@cells_to_rebuild - built, 0)
+  built
 }
 
 pub fn Combs.lay(edit self, eggs: Count) -> Count {
