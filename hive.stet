@@ -7,6 +7,7 @@ import ./colony/harvest { Harvest, WaxCost, choose_bars, cut_bars, wax_cost }
 import ./colony/jobs { Jobs, share_out }
 import ./colony/needs { Census, haul }
 import ./colony/rates { Rates }
+import ./colony/swarming { Conditions, Swarm, Swarming, honey_per_swarming_bee_mg }
 import ./colony/units { Count, DayOfYear, Food, Mg, day_after }
 
 pub type Bars = Int where 1 <= it <= 200
@@ -85,6 +86,9 @@ pub data Day {
   cells_built: Count,
   // The honey that went into those cells' wax.
   wax_honey_mg: Mg,
+  // The swarm that left today, if one did.
+  swarm: Swarm?,
+  swarming: Swarming,
   population: Population,
   stores: Food,
   ripe_bars: List<Int>,
@@ -93,7 +97,14 @@ pub data Day {
 }
 
 // A hive and its colony.
-pub type Hive { calendar: Calendar, rates: Rates, today: DayOfYear, combs: Combs, adults: Adults }
+pub type Hive {
+  calendar: Calendar,
+  rates: Rates,
+  today: DayOfYear,
+  combs: Combs,
+  adults: Adults,
+  swarming: Swarming = :calm,
+}
   claim @combs.growing_days == @rates.egg_days + @rates.larva_days + @rates.pupa_days
 
 // The hive keeps its own copy of the calendar.
@@ -243,7 +254,8 @@ export fn Hive.live_day(edit self) -> Day {
   // **No bee from nowhere.** Only fully grown young become adults, and the young of each age were a
   // day younger yesterday, on the same comb.
   claim result.emerged == (old @combs).fully_grown()
-  claim @adults.total() == (old @adults).total() + result.emerged - result.died
+  claim @adults.total()
+    == (old @adults).total() + result.emerged - result.died - (result.swarm?.bees else 0)
   claim result.population.adults == @adults.total()
   claim every bar in 0..@combs.bars.size {
     every age in 1..@combs.growing_days {
@@ -258,6 +270,7 @@ export fn Hive.live_day(edit self) -> Day {
       - result.eaten.honey_mg
       - result.wasted.honey_mg
       - result.wax_honey_mg
+      - (result.swarm?.honey_mg else 0)
   claim @combs.pollen()
     == (old @combs).pollen()
       + result.gathered.pollen_mg
@@ -279,6 +292,7 @@ export fn Hive.live_day(edit self) -> Day {
   @combs.ripen(@rates.ripening_days)
   emerged = @combs.grow()
   var died = @adults.grow(emerged)
+  spec grown = @combs
 
   morning = @census()
   offer = @calendar.offer_on(day)
@@ -296,9 +310,24 @@ export fn Hive.live_day(edit self) -> Day {
   can_build = jobs.builders * @rates.builder_wax_mg / @rates.cell_wax_mg
   cells_built = @combs.build(min(can_build, morning.cells_wanted(gathered.honey_mg, @rates)))
   wax_honey_mg = cells_built * @rates.cell_cost_mg()
-  eggs_laid = @combs.lay(@census().eggs_wanted(gathered, @rates))
+  eggs_laid = @lay(gathered)
+  prove every bar in 0..@combs.bars.size {
+    every age in 1..@combs.growing_days {
+      @combs.bars[bar].young[age] <= grown.bars[bar].young[age]
+    }
+  }
+
   to_store = left_over.minus(Food { honey_mg: wax_honey_mg })
   wasted = to_store.minus(@combs.store(to_store))
+
+  swarm = @consider_swarming(Conditions {
+    adults: @adults.count(),
+    used_cells: @combs.used_cells(),
+    capacity: @combs.capacity(),
+    has_spare_nectar: gathered.honey_mg > eaten.honey_mg,
+    has_new_eggs: eggs_laid > 0,
+    has_lost_young: young_lost > 0,
+  })
 
   Day {
     day,
@@ -312,6 +341,8 @@ export fn Hive.live_day(edit self) -> Day {
     wasted,
     cells_built,
     wax_honey_mg,
+    swarm,
+    swarming: @swarming,
     population: @population(),
     stores: @stores(),
     ripe_bars: @ripe_bars(),
@@ -327,6 +358,21 @@ fn Hive.census(self) -> Census {
     empty_cells: @combs.empty_cells(),
     unbuilt_cells: @combs.unbuilt_cells(),
   }
+}
+
+fn Hive.lay(edit self, gathered: Food) -> Count {
+  if not @swarming.has_laying_queen() { return 0 }
+  @combs.lay(@census().eggs_wanted(gathered, @rates))
+}
+
+fn Hive.consider_swarming(edit self, conditions: Conditions) -> Swarm? {
+  before = @swarming
+  @swarming = before.next(conditions, @rates)
+  if not before.sends_swarm(@swarming) { return none }
+
+  bees = @adults.split_off(@rates.swarm_percent)
+  carried = @combs.withdraw(Food { honey_mg: bees * honey_per_swarming_bee_mg })
+  Swarm { bees, honey_mg: carried.honey_mg }
 }
 
 // The youngest larvae are given up first. With no adults to keep them warm, all the young die.

@@ -54,6 +54,27 @@ test "the year wraps round" {
   expect live(edit hive, 366)[364..].map(day => day.day) == [365, 1]
 }
 
+test "a small hive swarms after eight days of warning, and its new queen is raised from an egg" {
+  var hive = new_colony(HiveSize { bars: 10 })
+  days = live(edit hive, 120)
+  at = days.find_where(day => day.swarm is not none) else panic("the hive is too small")
+  expect days[at - 8..at].map(day => day.swarming)
+    == [8, 7, 6, 5, 4, 3, 2, 1].map(left => Swarming.queen_cells(left))
+  expect days[at].population.adults < days[at - 1].population.adults / 2
+
+  expect days[at + 11].emerged == days[at - 8].eggs_laid > 0
+  expect days[at + 1..at + 22].all(day => day.eggs_laid == 0)
+  expect days[at + 22].eggs_laid > 0
+}
+
+test "a harvest makes room, and calls a swarm off" {
+  var hive = new_colony(HiveSize { bars: 10 })
+  while hive.live_day().swarming != :queen_cells(1) {}
+  _ = hive.harvest_leaving(0)
+  day = hive.live_day()
+  expect day.swarm is none and day.swarming == :calm
+}
+
 fn Population.everyone(self) -> Int { @eggs + @larvae + @pupae + @adults }
 
 test "whatever the rates, every bee is accounted for" (
@@ -67,7 +88,7 @@ test "whatever the rates, every bee is accounted for" (
   var alive: Int = adults
   days = live(edit hive, 40)
   for at, day in days {
-    alive += day.eggs_laid - day.young_lost - day.died
+    alive += day.eggs_laid - day.young_lost - day.died - (day.swarm?.bees else 0)
     expect day.population.everyone() == alive
 
     laid_at = at - rates.egg_days - rates.larva_days - rates.pupa_days

@@ -1,5 +1,6 @@
 // The adult bees, by age.
 
+import ./rates { Percent }
 import ./units { Count }
 
 pub type Adults { by_age: List<Count> } where by_age.size > 0
@@ -48,4 +49,18 @@ pub fn Adults.lose(edit self, count: Count) -> Count {
   }
 
   count - left
+}
+
+// Removes this share of the bees of each age, rounded down, and returns how many that was.
+pub fn Adults.split_off(edit self, percent: Percent) -> Count {
+  claim @total() == (old self).total() - result
+
+  var gone: Count = 0
+  for edit bees in @by_age {
+    leaving = bees * percent / 100
+    bees -= leaving
+    gone += leaving
+  }
+
+  gone
 }

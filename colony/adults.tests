@@ -13,3 +13,9 @@ test "the oldest are lost first" {
   expect adults.by_age == [3, 2, 0]
   expect adults.lose(100) == 5
 }
+
+test "a swarm takes bees of every age" {
+  var adults = Adults.new(32, 3)
+  expect adults.split_off(60) == 18
+  expect adults.by_age == [5, 5, 4]
+}

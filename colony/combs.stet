@@ -36,6 +36,8 @@ pub fn Combs.stores(self) -> Food {
   Food { honey_mg: @bars.sum(comb => comb.honey_mg), pollen_mg: @bars.sum(comb => comb.pollen_mg) }
 }
 
+pub fn Combs.capacity(self) -> Count { @bars.size * @full_size }
+pub fn Combs.used_cells(self) -> Count { @capacity() - @unbuilt_cells() - @empty_cells() }
 pub fn Combs.empty_cells(self) -> Count { @bars.sum(comb => comb.empty_cells()) }
 pub fn Combs.unbuilt_cells(self) -> Count { @bars.sum(comb => @full_size - comb.cells) }
 

@@ -41,6 +41,14 @@ pub data Rates {
   ripe_percent: Percent = 75,
   // The colony tries to keep enough honey for this long.
   reserve_days: Days = 30,
+  // A hive is crowded when this much of it is filled, counting bare bars as empty combs.
+  crowded_percent: Percent = 80,
+  // The fewest adults that will swarm.
+  swarming_adults: Count = 12_000,
+  // The share of the adults that leave in a swarm.
+  swarm_percent: Percent = 60,
+  // The days between a new queen's emerging and her first eggs.
+  mating_days: Days = 10,
 }
 
 // The age at which a larva's cell is capped, and it becomes a pupa.
