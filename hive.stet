@@ -310,7 +310,7 @@ export fn Hive.live_day(edit self) -> Day {
   can_build = jobs.builders * @rates.builder_wax_mg / @rates.cell_wax_mg
   cells_built = @combs.build(min(can_build, morning.cells_wanted(gathered.honey_mg, @rates)))
   wax_honey_mg = cells_built * @rates.cell_cost_mg()
-  eggs_laid = @lay(gathered)
+  eggs_laid = @lay(offer, gathered)
   prove every bar in 0..@combs.bars.size {
     every age in 1..@combs.growing_days {
       @combs.bars[bar].young[age] <= grown.bars[bar].young[age]
@@ -360,9 +360,9 @@ fn Hive.census(self) -> Census {
   }
 }
 
-fn Hive.lay(edit self, gathered: Food) -> Count {
+fn Hive.lay(edit self, offer: Food, gathered: Food) -> Count {
   if not @swarming.has_laying_queen() { return 0 }
-  @combs.lay(@census().eggs_wanted(gathered, @rates))
+  @combs.lay(@census().eggs_wanted(offer, gathered, @rates))
 }
 
 fn Hive.consider_swarming(edit self, conditions: Conditions) -> Swarm? {

@@ -35,6 +35,12 @@ test "a colony builds and stores in the rains, and lives on its stores between t
   expect 0 < dry[69].population.adults < dry[0].population.adults
 }
 
+test "a colony that keeps all its honey neither starves nor dwindles, year after year" {
+  var hive = new_colony()
+  days = live(edit hive, 5 * 365)
+  expect days.all(day => day.population.adults > 2000 and day.stores.honey_mg > 0)
+}
+
 test "a colony with no food dies, and stays dead" {
   var hive = colony_in_dearth(100_000)
   expect live(edit hive, 3).map(day => day.population.adults) == [9800, 200, 0]

@@ -22,6 +22,9 @@ const adults_per_spare_cell = 2
 // The queen lays no more than one adult in this many could nurse.
 const adults_per_nurse = 4
 
+// The queen lays as if the stores had to last this long.
+const days_to_spend_stores = 150
+
 // The food that would feed everyone today.
 pub fn Census.appetite(self, rates: Rates) -> Food {
   Fed { adults: @adults, larvae: @larvae }.meal(rates)
@@ -55,17 +58,28 @@ pub fn Census.cells_wanted(self, nectar_mg: Mg, rates: Rates) -> Count {
   min(min(lacking, @unbuilt_cells), spare_mg / rates.cell_cost_mg())
 }
 
-// The queen lays as many eggs as the colony could rear if every day were like this one. The young
-// get at most half of the honey that the adults can spare, so that some is put by.
-pub fn Census.eggs_wanted(self, gathered: Food, rates: Rates) -> Count {
-  upkeep_mg = @adults * rates.adult_honey_mg
-  beyond_reserve_mg = max(@stores.honey_mg / rates.reserve_days - upkeep_mg, 0)
-  honey_mg = max(gathered.honey_mg + beyond_reserve_mg - upkeep_mg, 0) / 2
-  pollen_mg = gathered.pollen_mg + @stores.pollen_mg / rates.capping_age()
-
-  can_feed = min(honey_mg / rates.larva_honey_mg, pollen_mg / rates.larva_pollen_mg)
+// The queen lays no more than the colony could nurse, feed as larvae, and keep as adults.
+pub fn Census.eggs_wanted(self, offer: Food, gathered: Food, rates: Rates) -> Count {
   can_nurse = @adults * rates.larvae_per_nurse / adults_per_nurse
-  min(rates.eggs_per_day, min(can_feed, can_nurse) / rates.larva_days)
+  can_rear = min(can_nurse, @larvae_affordable(gathered, rates)) / rates.larva_days
+  min(rates.eggs_per_day, min(can_rear, @lives_affordable(offer, rates)))
+}
+
+// The larvae that could be fed until they're capped, if every day were like this one.
+fn Census.larvae_affordable(self, gathered: Food, rates: Rates) -> Count {
+  honey_mg = gathered.honey_mg + @stores.honey_mg / rates.capping_age()
+  pollen_mg = gathered.pollen_mg + @stores.pollen_mg / rates.capping_age()
+  spare_mg = max(honey_mg - @adults * rates.adult_honey_mg, 0)
+  min(spare_mg / rates.larva_honey_mg, pollen_mg / rates.larva_pollen_mg)
+}
+
+// The bees that one day's budget would feed for their whole lives. The budget is a third of the
+// nectar on offer, so that the rest is put by, and a thin slice of the stores. It leaves out the
+// adults that are alive now, or a large colony would stop laying in a dearth, and die of age beside
+// its honey.
+fn Census.lives_affordable(self, offer: Food, rates: Rates) -> Count {
+  budget_mg = offer.honey_mg / 3 + @stores.honey_mg / days_to_spend_stores
+  budget_mg / (rates.larva_days * rates.larva_honey_mg + rates.adult_days * rates.adult_honey_mg)
 }
 
 // Those who get their whole day's food.

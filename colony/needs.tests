@@ -35,17 +35,22 @@ test "comb is built only from spare nectar, and only when room is short" {
   expect Census { ..colony, unbuilt_cells: 7 }.cells_wanted(1_000_000, usual) == 7
 }
 
-test "laying is limited by the queen, the nurses, the pollen and the honey" {
-  expect Census { ..colony, adults: 20_000 }.eggs_wanted(plenty, usual) == 1200
-  expect colony.eggs_wanted(plenty, usual) == 1000
-  expect colony.eggs_wanted(Food { ..plenty, pollen_mg: 12_500 }, usual) == 100
-  expect colony.eggs_wanted(Food { ..plenty, honey_mg: 125_000 }, usual) == 100
+test "laying is limited by the queen, the nurses, the pollen, the honey and the season" {
+  rich = Food { ..plenty, honey_mg: 3_000_000 }
+  expect Census { ..colony, adults: 20_000 }.eggs_wanted(rich, plenty, usual) == 1200
+  expect colony.eggs_wanted(rich, plenty, usual) == 1000
+  expect colony.eggs_wanted(rich, Food { ..plenty, pollen_mg: 12_500 }, usual) == 100
+  expect colony.eggs_wanted(rich, Food { ..plenty, honey_mg: 112_500 }, usual) == 100
+  expect colony.eggs_wanted(plenty, plenty, usual) == 533
 }
 
-test "in a dearth, only a colony with honey to spare goes on laying" {
-  pollen = Food { pollen_mg: 500_000 }
-  expect Census { ..colony, stores: Food { honey_mg: 3_000_000 } }.eggs_wanted(pollen, usual) == 0
-  expect Census { ..colony, stores: Food { honey_mg: 9_000_000 } }.eggs_wanted(pollen, usual) == 400
+fn eggs_in_dearth(honey_mg: Mg) -> Count {
+  Census { ..colony, stores: Food { ..plenty, honey_mg } }.eggs_wanted(Food {}, Food {}, usual)
+}
+
+test "in a dearth, laying follows the stores, and stops when they're nearly gone" {
+  expect [eggs_in_dearth(9_375_000), eggs_in_dearth(1_875_000), eggs_in_dearth(800_000)]
+    == [100, 20, 0]
 }
 
 test "adults eat first, and larvae need both foods and a nurse" {
