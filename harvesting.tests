@@ -77,3 +77,12 @@ test "a harvest does just what the advice said" (visits: List<(u8, u8)>) {
     expect colony.harvest(advice.bars) == advice
   }
 }
+
+test "a cut disturbs the bees for a few days, and a visit that cuts nothing doesn't" {
+  var colony = colony_in_dearth(5 * comb_mg)
+  _ = colony.harvest([])
+  expect colony.live_day().departure.signs.is_empty()
+
+  _ = colony.harvest([9])
+  expect live(edit colony, 3).map(day => day.departure.chance_ppm) == [1000, 500, 0]
+}

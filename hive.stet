@@ -3,12 +3,13 @@
 import ./colony/adults { Adults }
 import ./colony/calendar { Calendar }
 import ./colony/combs { Combs }
+import ./colony/departure { Departure, Outlook, either, upset_after_a_day, upset_by_cut }
 import ./colony/harvest { Harvest, WaxCost, choose_bars, cut_bars, wax_cost }
 import ./colony/jobs { Jobs, share_out }
 import ./colony/needs { Census, haul }
 import ./colony/rates { Rates }
 import ./colony/swarming { Conditions, Swarm, Swarming, honey_per_swarming_bee_mg }
-import ./colony/units { Count, DayOfYear, Food, Mg, day_after }
+import ./colony/units { Count, DayOfYear, Food, Mg, Ppm, day_after }
 
 pub type Bars = Int where 1 <= it <= 200
 pub type Cells = Int where 1 <= it <= 100_000
@@ -89,6 +90,9 @@ pub data Day {
   // The swarm that left today, if one did.
   swarm: Swarm?,
   swarming: Swarming,
+  departure: Departure,
+  // The chance that the colony has left on any day since it moved in.
+  gone_ppm: Ppm,
   population: Population,
   stores: Food,
   ripe_bars: List<Int>,
@@ -96,7 +100,8 @@ pub data Day {
   still_to_rebuild: WaxCost,
 }
 
-// A hive and its colony.
+// A hive and its colony. The colony is followed as if it never abandons the hive, and each day says
+// how likely it was to.
 pub type Hive {
   calendar: Calendar,
   rates: Rates,
@@ -104,6 +109,8 @@ pub type Hive {
   combs: Combs,
   adults: Adults,
   swarming: Swarming = :calm,
+  upset_ppm: Ppm = 0,
+  gone_ppm: Ppm = 0,
 }
   claim @combs.growing_days == @rates.egg_days + @rates.larva_days + @rates.pupa_days
 
@@ -236,7 +243,10 @@ export fn Hive.harvest(edit self, bars: [Int]) -> Harvest fails BadCut {
     if comb.has_young() { fail :holds_young(bar) }
   }
 
-  cut_bars(edit @combs, bars, @rates)
+  cells_before = @combs.built_cells()
+  cut = cut_bars(edit @combs, bars, @rates)
+  @upset_ppm = upset_by_cut(@upset_ppm, cut.rebuilding.cells, cells_before)
+  cut
 }
 
 // Cuts the combs that `advise_harvest` recommends.
@@ -287,6 +297,12 @@ export fn Hive.live_day(edit self) -> Day {
   claim @combs.cells() == (old @combs).cells() + result.cells_built
   claim result.wax_honey_mg == result.cells_built * @rates.cell_wax_mg * @rates.honey_per_wax
 
+  // **No risk without a warning.**
+  claim result.gone_ppm == @gone_ppm >= old @gone_ppm
+  claim if result.departure.signs.is_empty() {
+    result.departure.chance_ppm == 0 and @gone_ppm == old @gone_ppm
+  }
+
   day = @today
   @today = day_after(day)
   @combs.ripen(@rates.ripening_days)
@@ -329,6 +345,10 @@ export fn Hive.live_day(edit self) -> Day {
     has_lost_young: young_lost > 0,
   })
 
+  departure = @outlook(gathered).departure(@rates)
+  @gone_ppm = either(@gone_ppm, departure.chance_ppm)
+  @upset_ppm = upset_after_a_day(@upset_ppm, @rates)
+
   Day {
     day,
     jobs,
@@ -343,6 +363,8 @@ export fn Hive.live_day(edit self) -> Day {
     wax_honey_mg,
     swarm,
     swarming: @swarming,
+    departure,
+    gone_ppm: @gone_ppm,
     population: @population(),
     stores: @stores(),
     ripe_bars: @ripe_bars(),
@@ -357,6 +379,18 @@ fn Hive.census(self) -> Census {
     stores: @stores(),
     empty_cells: @combs.empty_cells(),
     unbuilt_cells: @combs.unbuilt_cells(),
+  }
+}
+
+fn Hive.outlook(self, gathered: Food) -> Outlook {
+  evening = @census()
+  Outlook {
+    adults: evening.adults,
+    has_open_brood: @combs.young_between(0, @rates.capping_age()) > 0,
+    honey_mg: evening.stores.honey_mg,
+    appetite_mg: evening.appetite(@rates).honey_mg,
+    gathered_mg: gathered.honey_mg,
+    upset_ppm: @upset_ppm,
   }
 }
 

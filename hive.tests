@@ -43,7 +43,10 @@ test "a colony that keeps all its honey neither starves nor dwindles, year after
 
 test "a colony with no food dies, and stays dead" {
   var hive = colony_in_dearth(100_000)
-  expect live(edit hive, 3).map(day => day.population.adults) == [9800, 200, 0]
+  days = live(edit hive, 4)
+  expect days.map(day => day.population.adults) == [9800, 200, 0, 0]
+  expect days[0].departure.signs == [:low_stores, :no_open_brood] and days[0].gone_ppm == 40_000
+  expect days[2].departure.signs == [:no_bees] and days[2].gone_ppm == 1_000_000
 }
 
 test "the young die with the last adult" {

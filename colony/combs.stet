@@ -37,7 +37,8 @@ pub fn Combs.stores(self) -> Food {
 }
 
 pub fn Combs.capacity(self) -> Count { @bars.size * @full_size }
-pub fn Combs.used_cells(self) -> Count { @capacity() - @unbuilt_cells() - @empty_cells() }
+pub fn Combs.built_cells(self) -> Count { @bars.sum(comb => comb.cells) }
+pub fn Combs.used_cells(self) -> Count { @built_cells() - @empty_cells() }
 pub fn Combs.empty_cells(self) -> Count { @bars.sum(comb => comb.empty_cells()) }
 pub fn Combs.unbuilt_cells(self) -> Count { @bars.sum(comb => @full_size - comb.cells) }
 

@@ -1,7 +1,7 @@
 // The numbers that describe a colony's bees. The ranges are far wider than any real bee needs, and
 // are there to keep the sums from overflowing.
 
-import ./units { Count, Mg }
+import ./units { Count, Mg, Ppm }
 
 pub type Days = Int where 1 <= it <= 365
 pub type Percent = Int where 0 <= it <= 100
@@ -49,6 +49,12 @@ pub data Rates {
   swarm_percent: Percent = 60,
   // The days between a new queen's emerging and her first eggs.
   mating_days: Days = 10,
+  // The daily chance that a colony with no honey leaves.
+  hunger_leaving_ppm: Ppm = 20_000,
+  // The daily chance that a colony leaves when all its comb has just been cut.
+  disturbed_leaving_ppm: Ppm = 10_000,
+  // The days that it would take to get over that. A smaller cut takes less.
+  settling_days: Days = 20,
 }
 
 // The age at which a larva's cell is capped, and it becomes a pupa.

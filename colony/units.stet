@@ -6,6 +6,11 @@ pub type Count = Int where it >= 0
 // A weight in milligrams. Nectar is always weighed as the honey that it will make.
 pub type Mg = Int where it >= 0
 
+pub const certain = 1_000_000
+
+// A chance or a share, in parts per million.
+pub type Ppm = Int where 0 <= it <= certain
+
 // An amount of each of the colony's two foods.
 pub data Food { honey_mg: Mg = 0, pollen_mg: Mg = 0 }
 
