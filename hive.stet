@@ -1,5 +1,7 @@
 // Raises a bee colony in a top-bar hive, a day at a time, for a program in Rust.
 
+part trial
+
 import ./colony/adults { Adults }
 import ./colony/calendar { Calendar }
 import ./colony/combs { Combs }
@@ -9,7 +11,7 @@ import ./colony/jobs { Jobs, share_out }
 import ./colony/needs { Census, haul }
 import ./colony/rates { Rates }
 import ./colony/swarming { Conditions, Swarm, Swarming, honey_per_swarming_bee_mg }
-import ./colony/units { Count, DayOfYear, Food, Mg, Ppm, day_after }
+import ./colony/units { Count, DayOfYear, Food, Mg, Ppm, certain, day_after }
 
 pub type Bars = Int where 1 <= it <= 200
 pub type Cells = Int where 1 <= it <= 100_000
@@ -223,6 +225,7 @@ export fn Hive.harvest(edit self, bars: [Int]) -> Harvest fails BadCut {
   claim succeeds == every bar in bars { (old @combs).can_cut(bar) }
   claim if fails { identical(self, old self) }
   claim @combs.has_young_of(old @combs) and identical(@adults, old @adults)
+  claim if succeeds { result.bars == bars and result.left == @stores() }
 
   // **No food from nowhere,** and no more is taken than those combs held.
   claim if succeeds {
@@ -252,7 +255,7 @@ export fn Hive.harvest(edit self, bars: [Int]) -> Harvest fails BadCut {
 // Cuts the combs that `advise_harvest` recommends.
 export fn Hive.harvest_leaving(edit self, leave_mg: Mg) -> Harvest {
   // **What I asked to leave is left.**
-  claim @combs.honey() >= min(leave_mg, (old @combs).honey())
+  claim result.left.honey_mg == @combs.honey() >= min(leave_mg, (old @combs).honey())
   claim @combs.honey() == (old @combs).honey() - result.taken.honey_mg
   claim @combs.has_young_of(old @combs) and identical(@adults, old @adults)
 

@@ -1,0 +1,70 @@
+import ./hive { Hive, Trial, Visit }
+import ./samples { live, new_colony }
+
+// A colony that has been left alone for its first year.
+fn established() -> Hive {
+  var colony = new_colony()
+  _ = live(edit colony, 365)
+  colony
+}
+
+fn year_with(days: [Int], leave_kg: Int) -> Trial {
+  established().try_plan(days.map(day => Visit { day, leave_mg: leave_kg * 1_000_000 }), 365)
+}
+
+test "leaving less honey means lower stores, and more chance of losing the colony" {
+  (generous, tight, stripped) =
+    (year_with([165, 335], 20), year_with([165, 335], 8), year_with([165, 335], 0))
+  expect generous.lowest_honey_mg > tight.lowest_honey_mg >= stripped.lowest_honey_mg
+  expect generous.gone_ppm < tight.gone_ppm < stripped.gone_ppm
+  expect generous.gone_ppm < 100_000 and stripped.gone_ppm > 500_000
+}
+
+test "the same amount is safer to leave during a flow than as it ends" {
+  expect year_with([110], 8).gone_ppm < year_with([165], 8).gone_ppm
+}
+
+fn swarms_in_first_rains(trial: Trial) -> Int {
+  trial.days[..100].count(day => day.swarm is not none)
+}
+
+test "a timely harvest prevents the swarms of a flow, but the hive refills after one that's too early" {
+  expect [100, 110, 165].map(day => swarms_in_first_rains(year_with([day], 8))) == [1, 0, 2]
+  expect year_with([165], 8).swarms == 2
+}
+
+test "a trial is the same as living the days by hand, and leaves the hive as it was" {
+  var colony = new_colony()
+  trial = colony.try_plan(
+    [Visit { day: 335, leave_mg: 9_000_000 }, Visit { day: 150, leave_mg: 5_000_000 }],
+    300,
+  )
+
+  var days = live(edit colony, 75)
+  first = colony.harvest_leaving(5_000_000)
+  days += live(edit colony, 185)
+  second = colony.harvest_leaving(9_000_000)
+  days += live(edit colony, 40)
+
+  expect trial.days == days
+  expect trial.visits.map(made => made.harvest) == [first, second]
+  expect trial.harvested_mg == first.taken.honey_mg + second.taken.honey_mg
+  expect trial.rebuilding.wax_mg == first.rebuilding.wax_mg + second.rebuilding.wax_mg
+  expect trial.gone_ppm == days[299].gone_ppm
+  expect trial.expected_mg
+    == first.taken.honey_mg * (1_000_000 - days[74].gone_ppm) / 1_000_000
+      + second.taken.honey_mg * (1_000_000 - days[259].gone_ppm) / 1_000_000
+}
+
+test "visits come round every year" {
+  trial = new_colony().try_plan([Visit { day: 75, leave_mg: 0 }], 366)
+  expect trial.visits.map(made => made.harvest.bars.is_empty()) == [true, false]
+}
+
+test "a trial doesn't count risks that the colony has already come through" {
+  var colony = new_colony()
+  _ = live(edit colony, 75)
+  _ = colony.harvest_leaving(10_000_000)
+  expect live(edit colony, 300)[299].gone_ppm > 0
+  expect colony.try_plan([], 1).gone_ppm == 0
+}

@@ -1,0 +1,68 @@
+// Tries a harvest plan on a copy of a colony.
+
+part of hive
+
+pub type TrialDays = Int where 1 <= it <= 36_500
+
+// On the morning of this day, every year, the beekeeper cuts the combs that `advise_harvest`
+// recommends.
+pub data Visit { day: DayOfYear, leave_mg: Mg }
+
+// A visit that was made, and what it cut, which may be nothing.
+pub data Visited { visit: Visit, harvest: Harvest }
+
+// How a plan turned out. Apart from `gone_ppm` and `expected_mg`, it's for a colony that stays.
+pub data Trial {
+  // Each day's report. Its `gone_ppm` counts from the start of the trial.
+  days: List<Day>,
+  visits: List<Visited>,
+  // The honey from all the visits.
+  harvested_mg: Mg,
+  // That honey, with each visit's scaled by the chance that the colony was still there.
+  expected_mg: Mg,
+  rebuilding: WaxCost,
+  swarms: Count,
+  // The least honey that the colony had at the end of any day.
+  lowest_honey_mg: Mg,
+  // The chance that the colony leaves during the trial.
+  gone_ppm: Ppm,
+}
+
+// Returns a second hive in the same state, which goes its own way from here.
+export fn Hive.duplicate(self) -> Hive { self }
+
+// Says what would happen over the coming days if these visits were made. They may be in any order.
+// This hive isn't changed, so that one plan after another can be tried on it.
+export fn Hive.try_plan(self, plan: [Visit], day_count: TrialDays) -> Trial {
+  // **What I asked to leave is left.**
+  claim every made in result.visits { made.respects_reserve() }
+
+  var hive = Hive { ..self, gone_ppm: 0 }
+  var days = List<Day>(), visits = List<Visited>(), expected_mg: Mg = 0
+  for _ in 0..day_count {
+    for visit in plan {
+      if visit.day != hive.today { continue }
+
+      cut = hive.harvest_leaving(visit.leave_mg)
+      expected_mg += cut.taken.honey_mg * (certain - hive.gone_ppm) / certain
+      visits.push(Visited { visit, harvest: cut })
+    }
+
+    days.push(hive.live_day())
+  }
+
+  Trial {
+    harvested_mg: visits.sum(made => made.harvest.taken.honey_mg),
+    expected_mg,
+    rebuilding: wax_cost(visits.sum(made => made.harvest.rebuilding.cells), @rates),
+    swarms: days.count(day => day.swarm is not none),
+    lowest_honey_mg: days.map(day => day.stores.honey_mg).min() else panic("a trial has a day"),
+    gone_ppm: hive.gone_ppm,
+    days,
+    visits,
+  }
+}
+
+spec fn Visited.respects_reserve(self) -> Bool {
+  @harvest.taken.honey_mg == 0 or @harvest.left.honey_mg >= @visit.leave_mg
+}
