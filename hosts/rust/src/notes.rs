@@ -1,0 +1,104 @@
+//! Pools the beekeepers' flowering notes into one bloom for each plant.
+use std::collections::BTreeMap;
+use stet_hive::Bloom;
+
+const YEAR: i64 = 365;
+
+/// Reads lines of `keeper,plant,first,peak,last,honey,pollen`. Notes on the same plant are averaged.
+pub fn pool(text: &str) -> Result<Vec<Bloom>, String> {
+    let mut by_plant: BTreeMap<String, Vec<Bloom>> = BTreeMap::new();
+    for (index, line) in text.lines().enumerate() {
+        if line.trim().is_empty() || line.starts_with('#') {
+            continue;
+        }
+        let note = parse(line).map_err(|why| format!("line {}: {why}", index + 1))?;
+        by_plant.entry(note.plant.clone()).or_default().push(note);
+    }
+    Ok(by_plant.values().map(|notes| average(notes)).collect())
+}
+
+fn parse(line: &str) -> Result<Bloom, String> {
+    let fields: Vec<&str> = line.split(',').map(str::trim).collect();
+    let [_keeper, plant, first, peak, last, honey, pollen] = fields[..] else {
+        return Err("expected keeper,plant,first,peak,last,honey,pollen".into());
+    };
+    let note = Bloom {
+        plant: plant.into(),
+        first_day: day(first)?,
+        peak_day: day(peak)?,
+        last_day: day(last)?,
+        honey_mg: milligrams(honey)?,
+        pollen_mg: milligrams(pollen)?,
+    };
+    // The library checks this too, but an average could hide one bad note.
+    if days_between(note.first_day, note.peak_day) > days_between(note.first_day, note.last_day) {
+        return Err("the peak isn't between the first and last days".into());
+    }
+    Ok(note)
+}
+
+fn day(field: &str) -> Result<i64, String> {
+    field
+        .parse()
+        .ok()
+        .filter(|day| (1..=YEAR).contains(day))
+        .ok_or(format!("{field:?} isn't a day of the year"))
+}
+
+fn milligrams(grams: &str) -> Result<i64, String> {
+    let grams: i64 = grams
+        .parse()
+        .ok()
+        .filter(|grams| (0..=1_000_000).contains(grams))
+        .ok_or(format!("{grams:?} isn't from 0 to 1000000 grams"))?;
+    Ok(grams * 1000)
+}
+
+fn days_between(from: i64, to: i64) -> i64 {
+    (to - from).rem_euclid(YEAR)
+}
+
+/// Peaks are averaged the short way round the year, so that 30 December and 3 January give 1 January.
+fn average(notes: &[Bloom]) -> Bloom {
+    let mean = |of: &dyn Fn(&Bloom) -> i64| notes.iter().map(of).sum::<i64>() / notes.len() as i64;
+    let wrap = |day: i64| (day - 1).rem_euclid(YEAR) + 1;
+    let half_year_before = notes[0].peak_day - YEAR / 2;
+    let peak = half_year_before + mean(&|note| days_between(half_year_before, note.peak_day));
+    Bloom {
+        plant: notes[0].plant.clone(),
+        first_day: wrap(peak - mean(&|note| days_between(note.first_day, note.peak_day))),
+        peak_day: wrap(peak),
+        last_day: wrap(peak + mean(&|note| days_between(note.peak_day, note.last_day))),
+        honey_mg: mean(&|note| note.honey_mg),
+        pollen_mg: mean(&|note| note.pollen_mg),
+    }
+}
+
+#[cfg(test)]
+mod tests {
+    use super::*;
+
+    #[test]
+    fn notes_on_one_plant_are_averaged_over_the_new_year() {
+        let blooms =
+            pool("# a comment\nA,Vernonia,350,364,10,100,10\n\nB, Vernonia ,354,3,14,300,30").unwrap();
+        let expected = Bloom {
+            plant: "Vernonia".into(),
+            first_day: 352,
+            peak_day: 1,
+            last_day: 12,
+            honey_mg: 200_000,
+            pollen_mg: 20_000,
+        };
+        assert_eq!(blooms, [expected]);
+    }
+
+    #[test]
+    fn a_bad_note_is_reported_by_its_line() {
+        let why = |line| pool(&format!("A,Maize,1,2,3,0,5\n{line}")).unwrap_err();
+        assert_eq!(why("B,Maize,1,2,366,0,5"), "line 2: \"366\" isn't a day of the year");
+        assert_eq!(why("B,Maize,1,2,3,-1,5"), "line 2: \"-1\" isn't from 0 to 1000000 grams");
+        assert_eq!(why("B,Maize,1,4,3,0,5"), "line 2: the peak isn't between the first and last days");
+        assert_eq!(why("B,Maize"), "line 2: expected keeper,plant,first,peak,last,honey,pollen");
+    }
+}
