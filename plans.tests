@@ -1,4 +1,7 @@
-import ./hive { Hive, Trial, Visit }
+import ./colony/calendar { Bloom, Calendar }
+import ./colony/rates { Percent, Rates }
+import ./colony/units { Food, Mg }
+import ./hive { Bees, Hive, HiveSize, Start, Trial, Visit }
 import ./samples { live, new_colony }
 
 // A colony that has been left alone for its first year.
@@ -67,4 +70,31 @@ test "a trial doesn't count risks that the colony has already come through" {
   _ = colony.harvest_leaving(10_000_000)
   expect live(edit colony, 300)[299].gone_ppm > 0
   expect colony.try_plan([], 1).gone_ppm == 0
+}
+
+type FewDays = Int where 1 <= it <= 3
+
+// The young grow quickly here, so that a short trial has swarms, harvests and famines.
+test "no setup makes a trial panic, or lose track of the honey" (
+  rates: Rates,
+  stage_days: FewDays,
+  size: HiveSize,
+  adults: Bees,
+  bloom: Bloom,
+  built: Percent,
+  filled: Percent,
+  leave_mg: Mg,
+) {
+  quick = Rates { ..rates, egg_days: stage_days, larva_days: stage_days, pupa_days: stage_days }
+  combs = size.bars * built / 100
+  stores = Food { honey_mg: combs * size.cells_per_comb * 330 * filled / 100 }
+  calendar = Calendar.new([Bloom { ..bloom, first_day: 1, peak_day: 10, last_day: 30 }])
+  colony = Hive.new(calendar, size, quick, Start { day: 1, adults, combs, stores })
+
+  trial = colony.try_plan([5, 15, 25].map(day => Visit { day, leave_mg }), 40)
+  gained = trial.days.sum(day => day.gathered.honey_mg - day.wasted.honey_mg)
+  spent =
+    trial.days.sum(day => day.eaten.honey_mg + day.wax_honey_mg + (day.swarm?.honey_mg else 0))
+  expect trial.days[39].stores.honey_mg == stores.honey_mg + gained - spent - trial.harvested_mg
+  expect trial.expected_mg <= trial.harvested_mg
 }

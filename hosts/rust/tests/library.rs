@@ -1,5 +1,5 @@
 //! Calls the built library as any Rust program would.
-use stet_hive::{stet, Bloom, Calendar};
+use stet_hive::{stet, BadCut, Bloom, Calendar, Hive, HiveSize, Rates, Start, Visit};
 
 fn coffee() -> Bloom {
     Bloom {
@@ -26,4 +26,98 @@ fn a_bad_bloom_is_named() {
         panic!("the bloom was accepted");
     };
     assert_eq!(problem.to_string(), "the peak of coffee isn't between its first and last days");
+}
+
+fn hive_with(rates: &Rates) -> Result<Hive, stet::Error<stet_hive::BadStart>> {
+    let calendar = Calendar::new(&[coffee()]).unwrap();
+    Hive::new(&calendar, &HiveSize::with_defaults(), rates, &Start::with_defaults(20, 8000))
+}
+
+fn hive_in_flow() -> Hive {
+    let mut hive = hive_with(&Rates::with_defaults()).unwrap();
+    for _ in 0..70 {
+        hive.live_day().unwrap();
+    }
+    hive
+}
+
+#[test]
+fn a_refused_call_leaves_the_hive_usable() {
+    let mut hive = hive_in_flow();
+    assert!(matches!(hive.harvest(&[0]), Err(stet::Error::Failed(BadCut::HoldsYoung(0)))));
+    assert!(hive.advise_harvest(-1).is_err());
+    assert!(hive.try_plan(&[], 0).is_err());
+
+    let advice = hive.advise_harvest(5_000_000).unwrap();
+    assert!(!advice.bars.is_empty());
+    assert_eq!(hive.harvest(&advice.bars).unwrap(), advice);
+}
+
+#[test]
+fn a_rate_outside_its_range_is_refused() {
+    assert!(matches!(
+        hive_with(&Rates { larva_days: 0, ..Rates::with_defaults() }),
+        Err(stet::Error::Call(_))
+    ));
+}
+
+#[test]
+fn a_duplicate_goes_its_own_way() {
+    let hive = hive_in_flow();
+    let before = hive.stores().unwrap();
+    let mut other = hive.duplicate().unwrap();
+    other.harvest_leaving(0).unwrap();
+    assert!(other.stores().unwrap().honey_mg < before.honey_mg);
+    assert_eq!(hive.stores().unwrap(), before);
+}
+
+#[test]
+fn several_threads_can_try_plans_on_one_hive() {
+    let hive = &hive_in_flow();
+    let try_leaving = |kg: i64| hive.try_plan(&[Visit { day: 140, leave_mg: kg * 1_000_000 }], 365).unwrap();
+    std::thread::scope(|scope| {
+        let threads = [0, 5, 10, 20].map(|kg| (kg, scope.spawn(move || try_leaving(kg))));
+        for (kg, thread) in threads {
+            assert_eq!(thread.join().unwrap(), try_leaving(kg));
+        }
+    });
+}
+
+/// Tries the largest hive and the hungriest, busiest bees, with a visit on every day of the year.
+fn try_largest(stage_days: i64, day_count: i64) {
+    let bloom = Bloom { last_day: 365, honey_mg: 1_000_000_000, pollen_mg: 1_000_000_000, ..coffee() };
+    let calendar = Calendar::new(&vec![bloom; 1000]).unwrap();
+    let rates = Rates {
+        egg_days: stage_days,
+        larva_days: stage_days,
+        pupa_days: stage_days,
+        adult_days: 365,
+        reserve_days: 365,
+        eggs_per_day: 10_000,
+        larvae_per_nurse: 10_000,
+        adult_honey_mg: 1000,
+        forager_honey_mg: 10_000,
+        forager_pollen_mg: 10_000,
+        forager_loss_percent: 0,
+        builder_wax_mg: 10_000,
+        ..Rates::with_defaults()
+    };
+    let size = HiveSize { bars: 200, cells_per_comb: 100_000 };
+    let hive =
+        Hive::new(&calendar, &size, &rates, &Start { combs: 200, ..Start::with_defaults(1, 1_000_000) })
+            .unwrap();
+    let plan: Vec<Visit> = (1..=365).map(|day| Visit { day, leave_mg: 1_000_000_000 }).collect();
+    let trial = hive.try_plan(&plan, day_count).unwrap();
+    assert_eq!(trial.days.len() as i64, day_count);
+    assert!(trial.harvested_mg > 0);
+}
+
+#[test]
+fn the_largest_hive_runs_for_the_longest_trial() {
+    try_largest(5, 36_500);
+}
+
+#[test]
+fn the_largest_hive_raises_the_slowest_young() {
+    try_largest(365, 1200);
 }
