@@ -1,4 +1,5 @@
 import ./colony/calendar { Bloom }
+import ./colony/rates { SwarmPercent }
 import ./samples { colony_in_dearth, live, new_colony, two_seasons }
 
 test "a start that doesn't fit the hive is refused" {
@@ -74,6 +75,16 @@ test "a small hive swarms after eight days of warning, and its new queen is rais
   expect days[at + 11].emerged == days[at - 8].eggs_laid > 0
   expect days[at + 1..at + 22].all(day => day.eggs_laid == 0)
   expect days[at + 22].eggs_laid > 0
+}
+
+test "the largest swarm still leaves bees to tend the young" {
+  expect SwarmPercent.of(100) is none
+
+  var hive = new_colony(HiveSize { bars: 10 })
+  hive.rates.swarm_percent = 99
+  day = live(edit hive, 120).first_where(day => day.swarm is not none)
+    else panic("the hive is too small")
+  expect day.population.adults > 0
 }
 
 test "a harvest makes room, and calls a swarm off" {

@@ -5,6 +5,7 @@ import ./units { Count, Mg, Ppm }
 
 pub type Days = Int where 1 <= it <= 365
 pub type Percent = Int where 0 <= it <= 100
+pub type SwarmPercent = Int where 1 <= it <= 99
 pub type Rate = Int where 1 <= it <= 10_000
 
 // How the bees grow, eat and work. The defaults are plausible for East African honey bees.
@@ -45,8 +46,8 @@ pub data Rates {
   crowded_percent: Percent = 80,
   // The fewest adults that will swarm.
   swarming_adults: Count = 12_000,
-  // The share of the adults that leave in a swarm.
-  swarm_percent: Percent = 60,
+  // The share of the adults that leave in a swarm. Some always stay with the young.
+  swarm_percent: SwarmPercent = 60,
   // The days between a new queen's emerging and her first eggs.
   mating_days: Days = 10,
   // The daily chance that a colony with no honey leaves.
