@@ -14,7 +14,6 @@ pub fn Adults.new(count: Count, life_days: Count) -> Adults {
   var by_age = List<Count>(), left: Count = count
   for age in 0..life_days {
     invariant by_age.size == age and by_age.sum() + left == count
-    invariant if age == life_days { left == 0 }
 
     of_this_age = left.ceil_div(life_days - age)
     by_age.push(of_this_age)

@@ -33,6 +33,8 @@ pub fn Combs.new(bars: Count, full_size: Count, growing_days: Count) -> Combs {
 }
 
 pub fn Combs.stores(self) -> Food {
+  claim result.honey_mg == @honey() and result.pollen_mg == @pollen()
+
   Food { honey_mg: @bars.sum(comb => comb.honey_mg), pollen_mg: @bars.sum(comb => comb.pollen_mg) }
 }
 
