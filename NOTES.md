@@ -15,3 +15,17 @@
 7. **No risk without a warning.** If the colony might leave today, I'm shown a sign, and less honey never makes it look safer.
 
 ## Other rules
+- Queens and drones aren't counted apart from the other adults. A new queen is one of the colony's eggs, and takes as long to grow as a worker. A queen never fails.
+- A starting colony has no young, and its adults are spread evenly over the ages.
+- A cell holds 330 mg of honey or 230 mg of pollen.
+- The queen lays from the entrance backward, pollen goes beside the young, and honey goes at the back. Food that finds no cell is reported as wasted.
+- Nursing comes before other jobs. Any adult can do any job, whatever its age.
+- The queen lays no more than the colony could nurse, feed as larvae and keep as adults, so a colony with more honey comes through a dearth stronger.
+- Comb is built only when empty cells are short, and only from the day's spare nectar. So a comb that's cut in a dearth waits for the next flow. Any new comb counts toward replacing what was cut.
+- Adults eat first. A bee or larva that goes unfed dies that day, the oldest adults and the youngest larvae first. All the young die with the last adult.
+- A comb is ripe when it has no young, and sealed honey fills `ripe_percent` of its cells. Pollen in the rest doesn't matter.
+- Combs are cut whole. Advice works forward from the back of the hive, and doesn't search for the set that comes nearest the amount to leave. An unripe comb may be cut by naming its bar, and a bar that's named twice is cut once.
+- A strong colony in a crowded hive raises queens while nectar is to spare, and swarms when their cells are capped. Making room, the end of the flow or the death of any young calls that off. After a swarm, no eggs are laid until the new queen has emerged and mated, and the colony may then swarm again.
+- The chance of departure comes from low stores and from recent cuts. Pests, heat, rain and fire aren't modelled. A colony with no adults counts as gone for certain.
+- Inputs have ranges, far beyond any real hive's, that bound the memory, time and arithmetic: up to 200 bars, 100,000 cells to a comb, a million starting adults, 365 days to a stage, and 36,500 days to a trial. A call with a number outside its range is refused.
+- The Rust caller averages the notes that name a plant the same way, so a plant that flowers twice a year needs two names there.
