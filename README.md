@@ -42,11 +42,11 @@ fn main() -> Result<(), Box<dyn std::error::Error>> {
         println!("{}: ripe {:?}, {:?}, {:?}", day.day, day.ripe_bars, day.swarming, day.departure.signs);
     }
 
-    // What if we left 10 kg on day 150? This doesn't change the hive.
-    let trial = hive.try_plan(&[Visit { day: 150, leave_mg: 10_000_000 }], 60)?;
+    // What if we left 15 kg on day 150? This doesn't change the hive.
+    let trial = hive.try_plan(&[Visit { day: 150, leave_mg: 15_000_000 }], 60)?;
     println!("{}% chance of losing the colony", trial.gone_ppm / 10_000);
 
-    let cut = hive.harvest_leaving(10_000_000)?;
+    let cut = hive.harvest_leaving(15_000_000)?;
     println!("cut bars {:?}, which cost {} mg of honey to rebuild", cut.bars, cut.rebuilding.honey_mg);
     Ok(())
 }

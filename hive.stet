@@ -137,6 +137,9 @@ export fn Hive.new(calendar: Calendar, size: HiveSize, rates: Rates, start: Star
   if combs.store(start.stores) != start.stores { fail :stores_overflow }
 
   combs.ripen(1)
+
+  // This step spares the prover a long search.
+  prove combs.honey() == start.stores.honey_mg and combs.pollen() == start.stores.pollen_mg
   Hive {
     calendar,
     rates,

@@ -24,7 +24,7 @@ pub type Combs {
 // Returns a row of bare bars.
 pub fn Combs.new(bars: Count, full_size: Count, growing_days: Count) -> Combs {
   require growing_days > 0
-  claim result.growing_days == growing_days and result.stores() == Food {}
+  claim result.growing_days == growing_days and result.honey() == 0 and result.pollen() == 0
   claim every comb in result.bars {
     every count in comb.young { count == 0 }
   }
