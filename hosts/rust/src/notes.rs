@@ -78,6 +78,31 @@ fn average(notes: &[Bloom]) -> Bloom {
 mod tests {
     use super::*;
 
+    /// A note or a flowering: its first, peak and last days, and its grams of honey and of pollen.
+    type Figures = [i64; 5];
+
+    fn lines(plant: &str, notes: &[Figures]) -> String {
+        notes.iter().map(|note| format!("A,{plant},{}\n", note.map(|n| n.to_string()).join(","))).collect()
+    }
+
+    fn bloom(plant: &str, [first_day, peak_day, last_day, honey, pollen]: Figures) -> Bloom {
+        let (honey_mg, pollen_mg) = (honey * 1000, pollen * 1000);
+        Bloom { plant: plant.into(), first_day, peak_day, last_day, honey_mg, pollen_mg }
+    }
+
+    /// Pools notes on one plant, and sorts its flowerings by their first days.
+    fn pooled(notes: &[Figures]) -> Vec<Bloom> {
+        let mut blooms = pool(&lines("Coffee", notes)).unwrap();
+        blooms.sort_by_key(|bloom| bloom.first_day);
+        blooms
+    }
+
+    #[track_caller]
+    fn assert_pools(notes: &[Figures], flowerings: &[Figures]) {
+        let expected: Vec<Bloom> = flowerings.iter().map(|&figures| bloom("Coffee", figures)).collect();
+        assert_eq!(pooled(notes), expected);
+    }
+
     #[test]
     fn notes_on_one_plant_are_averaged_over_the_new_year() {
         let blooms =
@@ -91,6 +116,43 @@ mod tests {
             pollen_mg: 20_000,
         };
         assert_eq!(blooms, [expected]);
+    }
+
+    #[test]
+    fn notes_are_of_one_flowering_only_if_they_share_a_day() {
+        assert_pools(&[[10, 15, 20, 100, 10], [20, 25, 30, 300, 30]], &[[15, 20, 25, 200, 20]]);
+        let apart = [[10, 15, 20, 100, 10], [21, 25, 30, 300, 30]];
+        assert_pools(&apart, &apart);
+    }
+
+    #[test]
+    fn a_note_joins_two_others_in_any_order() {
+        let (a, b, c) = ([10, 20, 30, 100, 0], [50, 60, 70, 200, 0], [30, 40, 50, 600, 0]);
+        for notes in [[a, b, c], [a, c, b], [b, a, c], [b, c, a], [c, a, b], [c, b, a]] {
+            assert_pools(&notes, &[[30, 40, 50, 300, 0]]);
+        }
+    }
+
+    #[test]
+    fn a_flowering_over_the_new_year_is_kept_apart_from_another() {
+        assert_pools(
+            &[[350, 364, 10, 100, 10], [150, 160, 170, 50, 5], [354, 3, 14, 300, 30]],
+            &[[150, 160, 170, 50, 5], [352, 1, 12, 200, 20]],
+        );
+    }
+
+    #[test]
+    fn peaks_are_never_averaged_across_a_gap() {
+        assert_pools(&[[1, 10, 150, 100, 0], [150, 250, 260, 300, 0]], &[[76, 130, 205, 200, 0]]);
+        // Day 365 is the only gap.
+        assert_pools(&[[1, 10, 150, 100, 0], [150, 250, 364, 300, 0]], &[[76, 130, 257, 200, 0]]);
+    }
+
+    #[test]
+    fn peaks_go_the_short_way_round_where_a_flowering_has_no_gap() {
+        // The notes' far ends touch, and then they overlap.
+        assert_pools(&[[1, 10, 150, 100, 0], [150, 250, 365, 300, 0]], &[[258, 312, 74, 200, 0]]);
+        assert_pools(&[[1, 10, 150, 100, 0], [150, 250, 1, 300, 0]], &[[258, 312, 75, 200, 0]]);
     }
 
     #[test]
