@@ -13,6 +13,8 @@
 5. **No food from nowhere.** All honey and pollen was there at the start or came from flowers, and all that goes is accounted for.
 6. **Cut wax is paid for.** Rebuilding a comb costs the bees the honey that I was told it would.
 7. **No risk without a warning.** If the colony might leave today, I'm shown a sign, and less honey never makes it look safer.
+8. **No flowers that nobody saw.** When notes are pooled, a plant is never in flower on a day that none of its notes covers.
+9. **Pooling adds no forage.** On no day does a plant offer more honey or pollen than the largest peak in its notes.
 
 ## Other rules
 - Queens and drones aren't counted apart from the other adults. A new queen is one of the colony's eggs, and takes as long to grow as a worker. A queen never fails.

@@ -77,6 +77,8 @@ fn average(notes: &[Bloom]) -> Bloom {
 #[cfg(test)]
 mod tests {
     use super::*;
+    use std::collections::BTreeSet;
+    use stet_hive::Calendar;
 
     /// A note or a flowering: its first, peak and last days, and its grams of honey and of pollen.
     type Figures = [i64; 5];
@@ -162,5 +164,104 @@ mod tests {
         assert_eq!(why("B,Maize,1,2,3,-1,5"), "line 2: \"-1\" isn't from 0 to 1000000 grams");
         assert_eq!(why("B,Maize,1,4,3,0,5"), "line 2: the peak isn't between the first and last days");
         assert_eq!(why("B,Maize"), "line 2: expected keeper,plant,first,peak,last,honey,pollen");
+    }
+
+    /// Draws the same numbers on every run.
+    struct Dice(u64);
+
+    impl Dice {
+        fn below(&mut self, limit: i64) -> i64 {
+            self.0 = self.0.wrapping_mul(6364136223846793005).wrapping_add(1442695040888963407);
+            (self.0 >> 33) as i64 % limit
+        }
+
+        /// Draws notes of any length. Half the time, they all begin and end at a fifth of the year or just
+        /// after, so they often share one day, miss each other by one, or barely cover the year.
+        fn notes(&mut self) -> Vec<Figures> {
+            let is_tight = self.below(2) == 0;
+            let longest = [20, 120, 240, 365][self.below(4) as usize];
+            let count = 1 + self.below(6);
+            let note = |_| {
+                let (first, length) = if is_tight {
+                    (73 * self.below(5) + self.below(2), 73 * self.below(longest / 73 + 1) + self.below(2))
+                } else {
+                    (self.below(365), self.below(longest))
+                };
+                let length = length.min(364);
+                let [first, peak, last] = [0, self.below(length + 1), length].map(|n| (first + n) % 365 + 1);
+                [first, peak, last, self.below(1000), self.below(1000)]
+            };
+            (0..count).map(note).collect()
+        }
+    }
+
+    /// Lists a note's days in order.
+    fn days_of(&[first, _, last, ..]: &Figures) -> Vec<i64> {
+        if first <= last {
+            (first..=last).collect()
+        } else {
+            (first..=365).chain(1..=last).collect()
+        }
+    }
+
+    /// A slow model of README.md's rules, which works on sets of days and shares no code with `pool`.
+    fn model(notes: &[Figures]) -> Vec<Bloom> {
+        let mut stretches: Vec<BTreeSet<i64>> = Vec::new();
+        for note in notes {
+            let days = BTreeSet::from_iter(days_of(note));
+            let (apart, sharing): (Vec<_>, Vec<_>) =
+                stretches.into_iter().partition(|s| s.is_disjoint(&days));
+            stretches = apart;
+            stretches.push(sharing.into_iter().flatten().chain(days).collect());
+        }
+
+        let mut flowerings = Vec::new();
+        for stretch in stretches {
+            let own: Vec<&Figures> = notes.iter().filter(|note| stretch.contains(&note[0])).collect();
+            let mean =
+                |of: &dyn Fn(&Figures) -> i64| own.iter().map(|n| of(n)).sum::<i64>() / own.len() as i64;
+            let place = |days: &[i64], day| days.iter().position(|&other| other == day).unwrap() as i64;
+
+            // Lay the year out from a day with no flowers, or else around the first note's peak.
+            let origin = (1..=365).find(|day| !stretch.contains(day)).unwrap_or((own[0][1] + 182) % 365 + 1);
+            let year: Vec<i64> = (origin..=365).chain(1..origin).collect();
+            let peak = mean(&|note| place(&year, note[1]));
+            let rise = mean(&|note| place(&days_of(note), note[1]));
+            let fall = mean(&|note| days_of(note).len() as i64 - 1 - place(&days_of(note), note[1]));
+            let [first, peak, last] =
+                [peak - rise, peak, peak + fall].map(|n| year[n.rem_euclid(365) as usize]);
+            let [honey_mg, pollen_mg] = [3, 4].map(|column| mean(&|note| note[column] * 1000));
+            flowerings.push(Bloom { honey_mg, pollen_mg, ..bloom("Coffee", [first, peak, last, 0, 0]) });
+        }
+        flowerings.sort_by_key(|bloom| bloom.first_day);
+        flowerings
+    }
+
+    #[test]
+    fn drawn_notes_pool_as_the_slow_model_says() {
+        let mut dice = Dice(1);
+        for _ in 0..3000 {
+            let notes = dice.notes();
+            assert_eq!(pooled(&notes), model(&notes), "{notes:?}");
+        }
+    }
+
+    #[test]
+    fn a_plant_never_flowers_outside_its_notes_or_offers_more_than_their_largest_peak() {
+        let mut dice = Dice(2);
+        for _ in 0..1000 {
+            let notes = dice.notes();
+            let text = lines("Coffee", &notes);
+            let calendar = Calendar::new(&pool(&text).unwrap()).unwrap();
+            let noted: BTreeSet<i64> = notes.iter().flat_map(days_of).collect();
+            let most_mg = |column: usize| notes.iter().map(|note| note[column] * 1000).max().unwrap();
+            for day in 1..=365 {
+                let in_flower = calendar.plants_on(day).unwrap();
+                assert!(in_flower.is_empty() || noted.contains(&day), "in flower on day {day} of\n{text}");
+                let offer = calendar.offer_on(day).unwrap();
+                assert!(offer.honey_mg <= most_mg(3), "too much honey on day {day} of\n{text}");
+                assert!(offer.pollen_mg <= most_mg(4), "too much pollen on day {day} of\n{text}");
+            }
+        }
     }
 }
