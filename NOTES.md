@@ -30,4 +30,3 @@
 - A strong colony in a crowded hive raises queens while nectar is to spare, and swarms when their cells are capped. Making room, the end of the flow or the death of any young calls that off. After a swarm, no eggs are laid until the new queen has emerged and mated, and the colony may then swarm again.
 - The chance of departure comes from low stores and from recent cuts. Pests, heat, rain and fire aren't modelled. A colony with no adults counts as gone for certain.
 - Inputs have ranges, far beyond any real hive's, that bound the memory, time and arithmetic: up to 200 bars, 100,000 cells to a comb, a million starting adults, 365 days to a stage, and 36,500 days to a trial. A call with a number outside its range is refused.
-- The Rust caller averages the notes that name a plant the same way, so a plant that flowers twice a year needs two names there.

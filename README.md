@@ -18,6 +18,16 @@ The first line writes the crate `stet_hive`. The second runs a small caller, whi
 
 "Expect" allows for the chance that the colony has gone before a harvest. "Wax costs" is the honey that the bees will eat to replace the cut comb.
 
+## How notes are pooled
+
+Each line of the notes is `keeper,plant,first,peak,last,honey,pollen`, as in hosts/rust/notes.csv.
+
+- Two notes on a plant are of the same flowering if they share at least one day, directly or through other notes on that plant. First and last days count, and a note may run over the new year. Otherwise they're separate flowerings, and each counts in full. So a plant that flowers in both rainy seasons needs only one name.
+- The notes of each flowering are averaged by themselves: the peak day, the days before it and after it, the honey and the pollen, each rounded down to a day or a milligram.
+- Peaks are averaged along the stretch of days that those notes cover, and never across a gap in it. Where they cover the whole year, each peak is reached the short way round from the first note's.
+
+These rules have a limit. Notes on one season that share no day count as two flowerings, and a long note that shares a day with both seasons makes them one.
+
 ## Call it
 
 Add `stet_hive = { path = "dist/rust" }` to your dependencies.

@@ -1,10 +1,10 @@
-//! Pools the beekeepers' flowering notes into one bloom for each plant.
+//! Pools the beekeepers' flowering notes into one bloom for each flowering of each plant.
 use std::collections::BTreeMap;
 use stet_hive::Bloom;
 
 const YEAR: i64 = 365;
 
-/// Reads lines of `keeper,plant,first,peak,last,honey,pollen`. Notes on the same plant are averaged.
+/// Reads lines of `keeper,plant,first,peak,last,honey,pollen`. Notes of one flowering are averaged.
 pub fn pool(text: &str) -> Result<Vec<Bloom>, String> {
     let mut by_plant: BTreeMap<String, Vec<Bloom>> = BTreeMap::new();
     for (index, line) in text.lines().enumerate() {
@@ -14,7 +14,7 @@ pub fn pool(text: &str) -> Result<Vec<Bloom>, String> {
         let note = parse(line).map_err(|why| format!("line {}: {why}", index + 1))?;
         by_plant.entry(note.plant.clone()).or_default().push(note);
     }
-    Ok(by_plant.values().map(|notes| average(notes)).collect())
+    Ok(by_plant.into_values().flat_map(flowerings).collect())
 }
 
 fn parse(line: &str) -> Result<Bloom, String> {
@@ -58,12 +58,41 @@ fn days_between(from: i64, to: i64) -> i64 {
     (to - from).rem_euclid(YEAR)
 }
 
-/// Peaks are averaged the short way round the year, so that 30 December and 3 January give 1 January.
-fn average(notes: &[Bloom]) -> Bloom {
+/// Splits one plant's notes into flowerings, and averages each.
+fn flowerings(notes: Vec<Bloom>) -> Vec<Bloom> {
+    let breaks = breaks(&notes);
+    if breaks.len() < 2 {
+        // One flowering covers the whole year, so its peaks are averaged the short way round.
+        return vec![average(&notes, notes[0].peak_day - YEAR / 2)];
+    }
+
+    // A flowering starts at the last break on or before its notes, which may be in the year before.
+    let mut by_start: BTreeMap<i64, Vec<Bloom>> = BTreeMap::new();
+    for note in notes {
+        let passed = breaks.partition_point(|&day| day <= note.first_day);
+        let start = breaks[passed.checked_sub(1).unwrap_or(breaks.len() - 1)];
+        by_start.entry(start).or_default().push(note);
+    }
+    by_start.iter().map(|(&start, notes)| average(notes, start)).collect()
+}
+
+/// Lists, in order, the days that no note runs into from the day before. Two notes share a day,
+/// directly or through others, just when no break parts them.
+fn breaks(notes: &[Bloom]) -> Vec<i64> {
+    // This has two years of days, so that a note over the new year is all in one piece.
+    let mut is_run_into = [false; 2 * YEAR as usize + 1];
+    for note in notes {
+        let last_day = note.first_day + days_between(note.first_day, note.last_day);
+        is_run_into[note.first_day as usize + 1..=last_day as usize].fill(true);
+    }
+    (1..=YEAR).filter(|&day| !is_run_into[day as usize] && !is_run_into[(day + YEAR) as usize]).collect()
+}
+
+/// Peaks are counted forward from `start`, so that 30 December and 3 January can give 1 January.
+fn average(notes: &[Bloom], start: i64) -> Bloom {
     let mean = |of: &dyn Fn(&Bloom) -> i64| notes.iter().map(of).sum::<i64>() / notes.len() as i64;
     let wrap = |day: i64| (day - 1).rem_euclid(YEAR) + 1;
-    let half_year_before = notes[0].peak_day - YEAR / 2;
-    let peak = half_year_before + mean(&|note| days_between(half_year_before, note.peak_day));
+    let peak = start + mean(&|note| days_between(start, note.peak_day));
     Bloom {
         plant: notes[0].plant.clone(),
         first_day: wrap(peak - mean(&|note| days_between(note.first_day, note.peak_day))),
