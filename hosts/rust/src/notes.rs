@@ -186,6 +186,28 @@ mod tests {
         assert_pools(&[[1, 10, 150, 100, 0], [150, 250, 1, 300, 0]], &[[258, 312, 75, 200, 0]]);
     }
 
+    /// Pools a note for each name, all on the same days, and returns the names that are shown.
+    fn shown(names: &[&str]) -> Vec<String> {
+        let text: String = names.iter().map(|name| lines(name, &[[1, 2, 3, 4, 5]])).collect();
+        pool(&text).unwrap().into_iter().map(|bloom| bloom.plant).collect()
+    }
+
+    #[test]
+    fn a_plant_is_shown_as_its_first_note_spells_it() {
+        assert_eq!(shown(&["coffee", "COFFEE", "Coffee"]), ["coffee"]);
+        let (early, late) = ([75, 105, 135, 900, 200], [265, 295, 320, 900, 200]);
+        let text = lines("coffee", &[late]) + &lines("Coffee", &[early]);
+        assert_eq!(pool(&text).unwrap(), [bloom("coffee", early), bloom("coffee", late)]);
+    }
+
+    #[test]
+    fn any_other_difference_makes_another_plant_and_plants_are_sorted_as_shown() {
+        assert_eq!(
+            shown(&["cafe", "café", "Black-jack", "Weeds", "Black jack"]),
+            ["Black jack", "Black-jack", "Weeds", "cafe", "café"]
+        );
+    }
+
     #[test]
     fn a_bad_note_is_reported_by_its_line() {
         let why = |line| pool(&format!("A,Maize,1,2,3,0,5\n{line}")).unwrap_err();

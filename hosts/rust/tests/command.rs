@@ -74,6 +74,12 @@ fn the_sample_notes_need_no_season_in_their_names() {
 }
 
 #[test]
+fn a_capital_letter_does_not_make_another_plant() {
+    let report = report("capitals", "Akello,Coffee,45,105,135,900,200\nMugisha,coffee,45,105,135,900,200\n");
+    assert_eq!(on_day(&report, "116"), ["10093", "10.6", "Coffee"]);
+}
+
+#[test]
 fn mistakes_are_reported() {
     assert_eq!(apiary(&[]).status.code(), Some(2));
     let output = apiary(&["Cargo.toml"]);
