@@ -121,11 +121,13 @@ mod tests {
         Bloom { plant: plant.into(), first_day, peak_day, last_day, honey_mg, pollen_mg }
     }
 
-    /// Pools notes on one plant, and sorts its flowerings by their first days.
-    fn pooled(notes: &[Figures]) -> Vec<Bloom> {
-        let mut blooms = pool(&lines("Coffee", notes)).unwrap();
-        blooms.sort_by_key(|bloom| bloom.first_day);
+    fn sorted(mut blooms: Vec<Bloom>) -> Vec<Bloom> {
+        blooms.sort_by_key(|bloom| (bloom.plant.clone(), bloom.first_day));
         blooms
+    }
+
+    fn pooled(notes: &[Figures]) -> Vec<Bloom> {
+        sorted(pool(&lines("Coffee", notes)).unwrap())
     }
 
     #[track_caller]
@@ -217,6 +219,9 @@ mod tests {
         assert_eq!(why("B,Maize"), "line 2: expected keeper,plant,first,peak,last,honey,pollen");
     }
 
+    /// Not every letter that has a capital is in ASCII.
+    const PLANTS: [&str; 4] = ["coffee", "coffee 2", "caféier", "ŋŋaano"];
+
     /// Draws the same numbers on every run.
     struct Dice(u64);
 
@@ -244,6 +249,13 @@ mod tests {
             };
             (0..count).map(note).collect()
         }
+
+        /// Makes about half of a name's letters capitals.
+        fn spelling(&mut self, name: &str) -> String {
+            name.chars()
+                .map(|c| if self.below(2) == 0 { c.to_uppercase().to_string() } else { c.to_string() })
+                .collect()
+        }
     }
 
     /// Lists a note's days in order.
@@ -256,7 +268,7 @@ mod tests {
     }
 
     /// A slow model of README.md's rules, which works on sets of days and shares no code with `pool`.
-    fn model(notes: &[Figures]) -> Vec<Bloom> {
+    fn model(plant: &str, notes: &[Figures]) -> Vec<Bloom> {
         let mut stretches: Vec<BTreeSet<i64>> = Vec::new();
         for note in notes {
             let days = BTreeSet::from_iter(days_of(note));
@@ -282,10 +294,9 @@ mod tests {
             let [first, peak, last] =
                 [peak - rise, peak, peak + fall].map(|n| year[n.rem_euclid(365) as usize]);
             let [honey_mg, pollen_mg] = [3, 4].map(|column| mean(&|note| note[column] * 1000));
-            flowerings.push(Bloom { honey_mg, pollen_mg, ..bloom("Coffee", [first, peak, last, 0, 0]) });
+            flowerings.push(Bloom { honey_mg, pollen_mg, ..bloom(plant, [first, peak, last, 0, 0]) });
         }
-        flowerings.sort_by_key(|bloom| bloom.first_day);
-        flowerings
+        sorted(flowerings)
     }
 
     #[test]
@@ -293,7 +304,31 @@ mod tests {
         let mut dice = Dice(1);
         for _ in 0..3000 {
             let notes = dice.notes();
-            assert_eq!(pooled(&notes), model(&notes), "{notes:?}");
+            assert_eq!(pooled(&notes), model("Coffee", &notes), "{notes:?}");
+        }
+    }
+
+    #[test]
+    fn plants_pool_by_themselves_whatever_their_capitals() {
+        let mut dice = Dice(3);
+        for _ in 0..1000 {
+            let mut mixed: Vec<(&str, String, Figures)> = Vec::new();
+            for plant in PLANTS {
+                for note in dice.notes() {
+                    let at = dice.below(mixed.len() as i64 + 1) as usize;
+                    mixed.insert(at, (plant, dice.spelling(plant), note));
+                }
+            }
+
+            let mut expected = Vec::new();
+            for plant in PLANTS {
+                let own: Vec<_> = mixed.iter().filter(|line| line.0 == plant).collect();
+                let notes: Vec<Figures> = own.iter().map(|line| line.2).collect();
+                expected.extend(model(&own[0].1, &notes));
+            }
+
+            let text: String = mixed.iter().map(|(_, spelling, note)| lines(spelling, &[*note])).collect();
+            assert_eq!(sorted(pool(&text).unwrap()), sorted(expected), "{text}");
         }
     }
 
@@ -302,13 +337,15 @@ mod tests {
         let mut dice = Dice(2);
         for _ in 0..1000 {
             let notes = dice.notes();
-            let text = lines("Coffee", &notes);
+            let plant = PLANTS[dice.below(PLANTS.len() as i64) as usize];
+            let text: String = notes.iter().map(|&note| lines(&dice.spelling(plant), &[note])).collect();
             let calendar = Calendar::new(&pool(&text).unwrap()).unwrap();
             let noted: BTreeSet<i64> = notes.iter().flat_map(days_of).collect();
             let most_mg = |column: usize| notes.iter().map(|note| note[column] * 1000).max().unwrap();
             for day in 1..=365 {
                 let in_flower = calendar.plants_on(day).unwrap();
                 assert!(in_flower.is_empty() || noted.contains(&day), "in flower on day {day} of\n{text}");
+                assert!(in_flower.len() <= 1, "listed twice on day {day} of\n{text}");
                 let offer = calendar.offer_on(day).unwrap();
                 assert!(offer.honey_mg <= most_mg(3), "too much honey on day {day} of\n{text}");
                 assert!(offer.pollen_mg <= most_mg(4), "too much pollen on day {day} of\n{text}");
