@@ -22,11 +22,12 @@ The first line writes the crate `stet_hive`. The second runs a small caller, whi
 
 Each line of the notes is `keeper,plant,first,peak,last,honey,pollen`, as in hosts/rust/notes.csv.
 
+- Names that differ only in capitals are one plant. It's shown as its first note spells it, and is listed once on any day.
 - Two notes on a plant are of the same flowering if they share at least one day, directly or through other notes on that plant. First and last days count, and a note may run over the new year. Otherwise they're separate flowerings, and each counts in full. So a plant that flowers in both rainy seasons needs only one name.
 - The notes of each flowering are averaged by themselves: the peak day, the days before it and after it, the honey and the pollen, each rounded down to a day or a milligram.
 - Peaks are averaged along the stretch of days that those notes cover, and never across a gap in it. Where they cover the whole year, each peak is reached the short way round from the first note's.
 
-These rules have a limit. Notes on one season that share no day count as two flowerings, and a long note that shares a day with both seasons makes them one.
+These rules have limits. Any other difference in spelling makes another plant, so the forage of "Black-jack" and "Blackjack" adds up. Notes on one season that share no day count as two flowerings, and a long note that shares a day with both seasons makes them one.
 
 ## Call it
 
@@ -88,6 +89,8 @@ For every calendar, hive size and set of rates, and every call that returns:
 - **No risk without a warning.** A day with any chance of departure has a sign. With all else equal, less honey never lowers that day's chance.
 
 The rest is only tested: when a comb counts as ripe, how much the bees lay, gather and build, when they swarm, how large the risk of departure is, a trial's totals, and the Rust caller. Arithmetic is checked at run time, and tested at the ends of the ranges. Nothing here shows that real bees behave like the model.
+
+The caller's pooling is tested on thousands of drawn sets of notes: that it agrees with a slow model, that a plant is never in flower on a day that none of its notes covers, and that it never offers more than the largest peak in its notes.
 
 ## Where things are
 

@@ -5,16 +5,23 @@ use stet_hive::Bloom;
 const YEAR: i64 = 365;
 
 /// Reads lines of `keeper,plant,first,peak,last,honey,pollen`. Notes of one flowering are averaged.
+/// Names that differ only in capitals are one plant, which is spelled as in its first note.
 pub fn pool(text: &str) -> Result<Vec<Bloom>, String> {
     let mut by_plant: BTreeMap<String, Vec<Bloom>> = BTreeMap::new();
     for (index, line) in text.lines().enumerate() {
         if line.trim().is_empty() || line.starts_with('#') {
             continue;
         }
-        let note = parse(line).map_err(|why| format!("line {}: {why}", index + 1))?;
-        by_plant.entry(note.plant.clone()).or_default().push(note);
+        let mut note = parse(line).map_err(|why| format!("line {}: {why}", index + 1))?;
+        let notes = by_plant.entry(note.plant.to_lowercase()).or_default();
+        if let Some(first) = notes.first() {
+            note.plant.clone_from(&first.plant);
+        }
+        notes.push(note);
     }
-    Ok(by_plant.into_values().flat_map(flowerings).collect())
+    let mut blooms: Vec<Bloom> = by_plant.into_values().flat_map(flowerings).collect();
+    blooms.sort_by(|a, b| a.plant.cmp(&b.plant));
+    Ok(blooms)
 }
 
 fn parse(line: &str) -> Result<Bloom, String> {
