@@ -1,9 +1,42 @@
 import ./colony/harvest { WaxCost }
+import ./colony/rates { Rates }
 import ./colony/units { Food }
-import ./hive
-import ./samples { colony_in_dearth, live, new_colony }
+import ./hive { CombView, Hive, HiveSize, Start }
+import ./samples { colony_in_dearth, live, new_colony, two_seasons }
 
 const comb_mg = 6000 * 330
+
+test "a comb's view shows its pollen, its honey and whether it's ripe" {
+  stores = Food { honey_mg: 90 * 330 - 1, pollen_mg: 2 * 230 + 1 }
+  start = Start { day: 1, adults: 1, combs: 1, stores }
+  colony = Hive.new(two_seasons(), HiveSize { bars: 2, cells_per_comb: 100 }, Rates {}, start)
+  expect colony.combs()[0] == CombView {
+    young_cells: 0,
+    pollen_cells: 3,
+    honey_cells: 90,
+    empty_cells: 7,
+    honey_mg: 29_699,
+    sealed_mg: 29_699,
+    is_ripe: true,
+  }
+
+  expect not colony.combs()[1].is_ripe
+}
+
+test "a day lists the combs that are ripe when it ends" {
+  // The bees eat about 100 g a day from bar 8, which starts with 150 g more than it needs.
+  var colony = colony_in_dearth(comb_mg + comb_mg * 3 / 4 + 150_000)
+  expect live(edit colony, 2).map(day => day.ripe_bars) == [[8, 9], [9]]
+}
+
+test "the caller's ripe_percent decides what's ripe, wherever that's shown" {
+  (ripe_percent, ripe) = each((40, [8, 9]), (50, [8, 9]), (51, [9]), (100, [9]))
+  var colony = colony_in_dearth(comb_mg + comb_mg / 2, Rates { ripe_percent })
+  expect colony.ripe_bars() == ripe
+  expect colony.advise_harvest(0).bars == ripe.reversed()
+  expect colony.combs()[8].is_ripe == ripe.has(8)
+  expect colony.live_day().ripe_bars.has(8) == (ripe_percent == 40)
+}
 
 test "advice takes ripe combs from the back, down to the amount to leave" {
   colony = colony_in_dearth(3 * comb_mg + comb_mg / 2)
@@ -56,7 +89,7 @@ test "an unripe comb may be cut, and its open honey is reported" {
 }
 
 test "rebuilding a full hive costs exactly what the harvest said" {
-  var colony = new_colony(hive.HiveSize { bars: 8 })
+  var colony = new_colony(HiveSize { bars: 8 })
   _ = live(edit colony, 55)
   expect colony.combs()
     .all(comb => comb.young_cells + comb.pollen_cells + comb.honey_cells + comb.empty_cells == 6000)

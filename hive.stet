@@ -4,6 +4,7 @@ part trial
 
 import ./colony/adults { Adults }
 import ./colony/calendar { Calendar }
+import ./colony/comb { Comb }
 import ./colony/combs { Combs }
 import ./colony/departure { Departure, Outlook, either, upset_after_a_day, upset_by_cut }
 import ./colony/harvest { Harvest, WaxCost, choose_bars, cut_bars, wax_cost }
@@ -61,6 +62,15 @@ pub data CombView {
   is_ripe: Bool,
 }
 
+// Each food is shown in the fewest cells that would hold it.
+spec fn CombView.shows(self, comb: Comb) -> Bool {
+  @young_cells == comb.young.sum()
+    and 230 * (@pollen_cells - 1) < comb.pollen_mg <= 230 * @pollen_cells
+    and 330 * (@honey_cells - 1) < comb.honey_mg <= 330 * @honey_cells
+    and @honey_mg == comb.honey_mg
+    and @sealed_mg == comb.sealed_mg
+}
+
 pub type BadCut = no_such_bar(Int) | holds_young(Int)
 
 BadCut is Shown {
@@ -115,6 +125,18 @@ pub type Hive {
   gone_ppm: Ppm = 0,
 }
   claim @combs.growing_days == @rates.egg_days + @rates.larva_days + @rates.pupa_days
+
+// Whether this bar's comb is ripe, by the caller's own `ripe_percent`.
+spec fn Hive.has_ripe_comb(self, bar: Int) -> Bool {
+  0 <= bar < @combs.bars.size and @combs.bars[bar].counts_as_ripe(@rates.ripe_percent)
+}
+
+// Whether these are all of the ripe bars and no others, each once, from the entrance backward.
+spec fn Hive.lists_ripe_bars(self, bars: [Int]) -> Bool {
+  (every bar in bars { @has_ripe_comb(bar) })
+    and (every bar in 0..@combs.bars.size { not @has_ripe_comb(bar) or bars.has(bar) })
+    and every at in 1..bars.size { bars[at - 1] < bars[at] }
+}
 
 // The hive keeps its own copy of the calendar.
 export fn Hive.new(calendar: Calendar, size: HiveSize, rates: Rates, start: Start) -> Hive
@@ -177,6 +199,10 @@ export fn Hive.combs(self) -> List<CombView> {
     if view.is_ripe { view.young_cells == 0 }
   }
 
+  // Each view shows what its comb really holds.
+  claim every bar, view in result { view.shows(@combs.bars[bar]) }
+  claim every bar, view in result { view.is_ripe == @has_ripe_comb(bar) }
+
   @combs.bars.map(comb => CombView {
     young_cells: comb.young_cells(),
     pollen_cells: comb.pollen_cells(),
@@ -192,6 +218,8 @@ export fn Hive.combs(self) -> List<CombView> {
 export fn Hive.ripe_bars(self) -> List<Int> {
   // **The young are never harvested.**
   claim every bar in result { @combs.can_cut(bar) }
+
+  claim @lists_ripe_bars(result)
 
   var ripe = List<Int>()
   for bar, comb in @combs.bars {
@@ -298,6 +326,7 @@ export fn Hive.live_day(edit self) -> Day {
 
   // **The young are never harvested.**
   claim every bar in result.ripe_bars { @combs.can_cut(bar) }
+  claim @lists_ripe_bars(result.ripe_bars)
 
   // **Cut wax is paid for,** as all wax is.
   claim @combs.cells() == (old @combs).cells() + result.cells_built

@@ -32,9 +32,9 @@ pub fn new_colony(size: HiveSize = HiveSize {}) -> Hive {
 }
 
 // A colony with ten combs, in a place where nothing flowers.
-pub fn colony_in_dearth(honey_mg: Int) -> Hive {
+pub fn colony_in_dearth(honey_mg: Int, rates: Rates = Rates {}) -> Hive {
   start = Start { day: 1, adults: 10_000, combs: 10, stores: Food { honey_mg } }
-  Hive.new(Calendar.new([]), HiveSize {}, Rates {}, start)
+  Hive.new(Calendar.new([]), HiveSize {}, rates, start)
 }
 
 pub fn live(edit hive: Hive, days: Int) -> List<Day> {

@@ -41,8 +41,17 @@ pub fn Comb.empty_cells(self) -> Count {
 
 pub fn Comb.has_young(self) -> Bool { @young.any(count => count > 0) }
 
+// The rule for ripeness, as NOTES.md gives it. It's kept apart from the code that it checks.
+pub spec fn Comb.counts_as_ripe(self, ripe_percent: Int) -> Bool {
+  (every count in @young { count == 0 })
+    and @sealed_mg > 0
+    and 100 * @sealed_mg >= ripe_percent * 330 * @cells
+}
+
 // A comb is ripe when it has no young, and sealed honey fills at least this much of it.
 pub fn Comb.is_ripe(self, ripe_percent: Count) -> Bool {
+  claim result == @counts_as_ripe(ripe_percent)
+
   // **The young are never harvested.**
   claim if result {
     every count in @young { count == 0 }
