@@ -119,3 +119,14 @@ test "a cut disturbs the bees for a few days, and a visit that cuts nothing does
   _ = colony.harvest([9])
   expect live(edit colony, 3).map(day => day.departure.chance_ppm) == [1000, 500, 0]
 }
+
+test "a second cut adds to the upset of the first, and an empty visit doesn't calm the bees" {
+  var colony = colony_in_dearth(6 * comb_mg)
+  _ = colony.harvest([0, 1, 2, 9])
+  expect colony.live_day().departure.chance_ppm == 4000
+
+  // The upset is down from 40% to 35%, and a sixth of the remaining comb is cut.
+  _ = colony.harvest([8])
+  _ = colony.harvest([])
+  expect colony.live_day().departure.chance_ppm == 4583
+}

@@ -152,6 +152,15 @@ export fn Hive.new(calendar: Calendar, size: HiveSize, rates: Rates, start: Star
   // **No food from nowhere.**
   claim if succeeds { result.stores() == start.stores }
 
+  // The other claims speak of the hive's calendar, rates and combs, which are the caller's.
+  claim if succeeds {
+    identical(result.calendar, calendar) and result.rates == rates and result.today == start.day
+  }
+
+  claim if succeeds {
+    result.combs.bars.size == size.bars and result.combs.full_size == size.cells_per_comb
+  }
+
   if start.combs > size.bars { fail :more_combs_than_bars }
 
   var combs = Combs.new(size.bars, size.cells_per_comb, rates.growing_days())
@@ -258,6 +267,14 @@ export fn Hive.harvest(edit self, bars: [Int]) -> Harvest fails BadCut {
   claim @combs.has_young_of(old @combs) and identical(@adults, old @adults)
   claim if succeeds { result.bars == bars and result.left == @stores() }
 
+  // The named combs are cut whole, and nothing else changes but the bees' mood.
+  claim if succeeds { @combs.is_cut_from(old @combs, bars) }
+  claim identical(self, Hive { ..old self, combs: @combs, upset_ppm: @upset_ppm })
+
+  // **No risk without a warning.** A cut never makes the bees forget an earlier one.
+  claim @upset_ppm >= old @upset_ppm
+  claim if succeeds and result.rebuilding.cells > 0 { @upset_ppm > 0 }
+
   // **No food from nowhere,** and no more is taken than those combs held.
   claim if succeeds {
     @combs.honey() == (old @combs).honey() - result.taken.honey_mg
@@ -270,6 +287,11 @@ export fn Hive.harvest(edit self, bars: [Int]) -> Harvest fails BadCut {
     @combs.cells() == (old @combs).cells() - result.rebuilding.cells
       and result.rebuilding.honey_mg
         == result.rebuilding.cells * @rates.cell_wax_mg * @rates.honey_per_wax
+  }
+
+  claim if succeeds {
+    result.rebuilding.is_priced_by(@rates)
+      and @combs.cells_to_rebuild == old @combs.cells_to_rebuild + result.rebuilding.cells
   }
 
   for bar in bars {
@@ -289,6 +311,13 @@ export fn Hive.harvest_leaving(edit self, leave_mg: Mg) -> Harvest {
   claim result.left.honey_mg == @combs.honey() >= min(leave_mg, (old @combs).honey())
   claim @combs.honey() == (old @combs).honey() - result.taken.honey_mg
   claim @combs.has_young_of(old @combs) and identical(@adults, old @adults)
+
+  // It does just what the advice said, so the advice's weights and prices are true too.
+  claim result == (old self).advise_harvest(leave_mg)
+  claim @combs.is_cut_from(old @combs, result.bars)
+  claim @combs.pollen() == (old @combs).pollen() - result.taken.pollen_mg
+  claim @combs.cells() == (old @combs).cells() - result.rebuilding.cells
+  claim result.rebuilding.is_priced_by(@rates)
 
   @harvest(@advise_harvest(leave_mg).bars) catch _ { panic("advised combs can always be cut") }
 }

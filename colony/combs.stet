@@ -24,6 +24,7 @@ pub type Combs {
 // Returns a row of bare bars.
 pub fn Combs.new(bars: Count, full_size: Count, growing_days: Count) -> Combs {
   require growing_days > 0
+  claim result.bars.size == bars and result.full_size == full_size
   claim result.growing_days == growing_days and result.honey() == 0 and result.pollen() == 0
   claim every comb in result.bars {
     every count in comb.young { count == 0 }
@@ -73,6 +74,13 @@ pub spec fn Combs.honey_on(self, bars: [Int]) -> Int {
 
 pub spec fn Combs.can_cut(self, bar: Int) -> Bool {
   0 <= bar < @bars.size and every count in @bars[bar].young { count == 0 }
+}
+
+// Whether these are the other combs, with those bars bare and the rest untouched.
+pub spec fn Combs.is_cut_from(self, other: Combs, cut: [Int]) -> Bool {
+  @bars.size == other.bars.size and every bar in 0..@bars.size {
+    if cut.has(bar) { @bars[bar].cells == 0 } else { identical(@bars[bar], other.bars[bar]) }
+  }
 }
 
 // Cuts a comb from its bar, and returns it.

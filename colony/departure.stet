@@ -87,6 +87,10 @@ pub fn either(a: Ppm, b: Ppm) -> Ppm {
 pub fn upset_by_cut(upset_ppm: Ppm, cells_cut: Count, cells_before: Count) -> Ppm {
   require cells_cut <= cells_before
 
+  // Every cut is felt, and none calms the bees.
+  claim result >= upset_ppm and result * cells_before >= cells_cut * certain
+  claim if cells_cut == 0 { result == upset_ppm } else { result > 0 }
+
   if cells_cut == 0 {
     upset_ppm
   } else {

@@ -47,4 +47,5 @@ test "cutting half the comb takes half the settling days to get over" {
 }
 
 expect upset_by_cut(0, 0, 0) == 0
+expect upset_by_cut(0, 1, 20_000_000) == 1
 expect either(500_000, 500_000) == 750_000

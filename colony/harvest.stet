@@ -25,7 +25,16 @@ pub data Harvest {
   rebuilding: WaxCost,
 }
 
+// Whether this is what its cells really take. The work is rounded up to a whole day.
+pub spec fn WaxCost.is_priced_by(self, rates: Rates) -> Bool {
+  @wax_mg == @cells * rates.cell_wax_mg
+    and @honey_mg == @wax_mg * rates.honey_per_wax
+    and (@builder_days - 1) * rates.builder_wax_mg < @wax_mg <= @builder_days * rates.builder_wax_mg
+}
+
 pub fn wax_cost(cells: Count, rates: Rates) -> WaxCost {
+  claim result.cells == cells and result.is_priced_by(rates)
+
   WaxCost {
     cells,
     wax_mg: cells * rates.cell_wax_mg,
@@ -78,6 +87,9 @@ pub fn cut_bars(edit combs: Combs, bars: [Int], rates: Rates) -> Harvest {
   claim result.rebuilding.honey_mg
     == result.rebuilding.cells * rates.cell_wax_mg * rates.honey_per_wax
   claim result.taken.honey_mg <= (old combs).honey_on(bars)
+  claim result.rebuilding.is_priced_by(rates)
+  claim combs.cells_to_rebuild == old combs.cells_to_rebuild + result.rebuilding.cells
+  claim combs.is_cut_from(old combs, bars)
 
   var taken = Food {}, unsealed_mg: Mg = 0, cells: Count = 0
   for at, bar in bars {
@@ -87,6 +99,7 @@ pub fn cut_bars(edit combs: Combs, bars: [Int], rates: Rates) -> Harvest {
     }
 
     invariant taken.honey_mg <= (old combs).honey_on(bars[..at])
+    invariant combs.is_cut_from(old combs, bars[..at])
 
     comb = combs.cut(bar)
     taken = taken.plus(Food { honey_mg: comb.honey_mg, pollen_mg: comb.pollen_mg })
