@@ -360,6 +360,35 @@ export fn Hive.live_day(edit self) -> Day {
   // **Cut wax is paid for,** as all wax is.
   claim @combs.cells() == (old @combs).cells() + result.cells_built
   claim result.wax_honey_mg == result.cells_built * @rates.cell_wax_mg * @rates.honey_per_wax
+  claim result.still_to_rebuild.is_priced_by(@rates)
+  claim result.still_to_rebuild.cells
+    == @combs.cells_to_rebuild
+    == max(old @combs.cells_to_rebuild - result.cells_built, 0)
+
+  // Comb is built only from the day's spare nectar, and no work is done without bees to do it.
+  claim result.wax_honey_mg <= max(result.gathered.honey_mg - result.eaten.honey_mg, 0)
+  claim result.cells_built * @rates.cell_wax_mg <= result.jobs.builders * @rates.builder_wax_mg
+  claim result.gathered.honey_mg <= result.jobs.nectar_foragers * @rates.forager_honey_mg
+  claim result.gathered.pollen_mg <= result.jobs.pollen_foragers * @rates.forager_pollen_mg
+  claim result.jobs.nurses + result.jobs.builders + result.jobs.foragers()
+    <= (old @adults).total() + result.emerged
+
+  // A swarm leaves only after its last warning, and never on a day when young died. It takes 30 mg
+  // of honey for each bee, or else all that there is.
+  claim if result.swarm is some(swarm) {
+    old @swarming is :queen_cells(days)
+      and days <= 1
+      and result.young_lost == 0
+      and swarm.honey_mg == min(30 * swarm.bees, swarm.honey_mg + @combs.honey())
+  }
+
+  claim if result.young_lost > 0 { result.swarming is not :queen_cells(_) }
+  claim if old @swarming is :awaiting_queen(_) { result.eggs_laid == 0 }
+  claim result.swarming == @swarming
+
+  // The calendar moves on by one day, and the caller's settings are kept.
+  claim result.day == old @today and @today == if result.day == 365 { 1 } else { result.day + 1 }
+  claim identical(@calendar, old @calendar) and @rates == old @rates
 
   // **No risk without a warning.**
   claim result.gone_ppm == @gone_ppm >= old @gone_ppm

@@ -36,6 +36,14 @@ test "a colony builds and stores in the rains, and lives on its stores between t
   expect 0 < dry[69].population.adults < dry[0].population.adults
 }
 
+test "when nectar and room are plentiful, the builders set the pace of building" {
+  (builder_wax_mg, cells) = each((1, 65), (8, 522))
+  start = Start { day: 120, adults: 3000 }
+  var hive = Hive.new(two_seasons(), HiveSize {}, Rates { builder_wax_mg }, start)
+  day = hive.live_day()
+  expect day.jobs.builders == 980 and day.cells_built == cells
+}
+
 test "a colony that keeps all its honey neither starves nor dwindles, year after year" {
   var hive = new_colony()
   days = live(edit hive, 5 * 365)
@@ -77,6 +85,29 @@ test "a small hive swarms after eight days of warning, and its new queen is rais
   expect days[at + 22].eggs_laid > 0
 }
 
+// A small hive whose swarm is due to leave today.
+fn about_to_swarm() -> Hive {
+  var hive = new_colony(HiveSize { bars: 10 })
+  while hive.live_day().swarming != :queen_cells(1) {}
+  hive
+}
+
+test "a swarm carries off 30 mg of honey for each bee" {
+  var hive = about_to_swarm()
+  swarm = hive.live_day().swarm else panic("the swarm was due")
+  expect swarm.bees > 7000 and swarm.honey_mg == swarm.bees * 30
+}
+
+test "the death of any young calls a swarm off, and the bees start again" {
+  var hive = about_to_swarm()
+  hive.rates.larva_pollen_mg = 10_000
+  day = hive.live_day()
+  expect day.young_lost > 0 and day.swarm is none and day.swarming == :crowded
+
+  hive.rates = Rates {}
+  expect hive.live_day().swarming == :queen_cells(8)
+}
+
 test "the largest swarm still leaves bees to tend the young" {
   expect SwarmPercent.of(100) is none
 
@@ -88,8 +119,7 @@ test "the largest swarm still leaves bees to tend the young" {
 }
 
 test "a harvest makes room, and calls a swarm off" {
-  var hive = new_colony(HiveSize { bars: 10 })
-  while hive.live_day().swarming != :queen_cells(1) {}
+  var hive = about_to_swarm()
   _ = hive.harvest_leaving(0)
   day = hive.live_day()
   expect day.swarm is none and day.swarming == :calm

@@ -120,6 +120,7 @@ pub fn Combs.ripen(edit self, ripening_days: Count) {
 // The bees finish one comb before they begin the next.
 pub fn Combs.build(edit self, wanted: Count) -> Count {
   claim result <= wanted and @cells() == (old self).cells() + result
+  claim @cells_to_rebuild == max(old @cells_to_rebuild - result, 0)
   claim @has_young_of(old self) and @has_food_of(old self)
 
   var left: Count = wanted
