@@ -5,7 +5,7 @@ part trial
 import ./colony/adults { Adults }
 import ./colony/calendar { Calendar }
 import ./colony/comb { Comb }
-import ./colony/combs { Combs }
+import ./colony/combs { Combs, older_young_add_to_the_count }
 import ./colony/departure { Departure, Outlook, either, upset_after_a_day, upset_by_cut }
 import ./colony/harvest { Harvest, WaxCost, choose_bars, cut_bars, wax_cost }
 import ./colony/jobs { Jobs, share_out }
@@ -126,6 +126,21 @@ pub type Hive {
 }
   claim @combs.growing_days == @rates.egg_days + @rates.larva_days + @rates.pupa_days
 
+// Whether each bee is counted once, in the stage that its age puts it in.
+spec fn Hive.has_population(self, counted: Population) -> Bool {
+  counted.eggs == @eggs()
+    and counted.larvae == @larvae()
+    and counted.pupae == @young() - @eggs() - @larvae()
+    and counted.adults == @adults.total()
+}
+
+spec fn Hive.young(self) -> Int { @combs.younger_than(@combs.growing_days) }
+spec fn Hive.eggs(self) -> Int { @combs.younger_than(@rates.egg_days) }
+
+spec fn Hive.larvae(self) -> Int {
+  @combs.younger_than(@rates.egg_days + @rates.larva_days) - @eggs()
+}
+
 // Whether this bar's comb is ripe, by the caller's own `ripe_percent`.
 spec fn Hive.has_ripe_comb(self, bar: Int) -> Bool {
   0 <= bar < @combs.bars.size and @combs.bars[bar].counts_as_ripe(@rates.ripe_percent)
@@ -186,6 +201,8 @@ export fn Hive.today(self) -> DayOfYear { @today }
 export fn Hive.stores(self) -> Food { @combs.stores() }
 
 export fn Hive.population(self) -> Population {
+  claim @has_population(result)
+
   Population {
     eggs: @combs.young_between(0, @rates.egg_days),
     larvae: @combs.young_between(@rates.egg_days, @rates.capping_age()),
@@ -336,6 +353,19 @@ export fn Hive.live_day(edit self) -> Day {
     }
   }
 
+  // The only new young are the eggs that the queen laid, and none vanish unreported.
+  claim @young() == (old self).young() + result.eggs_laid - result.young_lost - result.emerged
+  claim result.eggs_laid <= @rates.eggs_per_day
+  claim @has_population(result.population)
+
+  // Everyone who's alive tonight has eaten, and each larva had a nurse.
+  claim result.eaten.honey_mg
+    >= (@adults.total() + (result.swarm?.bees else 0)) * @rates.adult_honey_mg
+      + result.population.larvae * @rates.larva_honey_mg
+  claim result.eaten.pollen_mg >= result.population.larvae * @rates.larva_pollen_mg
+  claim result.population.larvae <= result.jobs.nurses * @rates.larvae_per_nurse
+  claim if @adults.total() == 0 { @young() == 0 }
+
   // **No food from nowhere.**
   claim @combs.honey()
     == (old @combs).honey()
@@ -415,16 +445,22 @@ export fn Hive.live_day(edit self) -> Day {
   died += @adults.lose(morning.adults - fed.adults)
   died += @adults.lose(jobs.foragers() * @rates.forager_loss_percent / 100)
   young_lost = @lose_neglected_young(morning.larvae - fed.larvae)
+  spec survivors = @adults.total()
+  spec larvae = @larvae()
+  prove survivors <= fed.adults and 0 <= larvae <= fed.larvae
+  prove if survivors == 0 { @young() == 0 }
+  prove eaten.honey_mg >= survivors * @rates.adult_honey_mg + larvae * @rates.larva_honey_mg
+  prove eaten.pollen_mg >= larvae * @rates.larva_pollen_mg
+  prove larvae <= jobs.nurses * @rates.larvae_per_nurse
+  prove eaten.honey_mg <= morning.appetite(@rates).honey_mg
 
   can_build = jobs.builders * @rates.builder_wax_mg / @rates.cell_wax_mg
   cells_built = @combs.build(min(can_build, morning.cells_wanted(gathered.honey_mg, @rates)))
   wax_honey_mg = cells_built * @rates.cell_cost_mg()
+  prove wax_honey_mg <= max(gathered.honey_mg - eaten.honey_mg, 0)
   eggs_laid = @lay(offer, gathered)
-  prove every bar in 0..@combs.bars.size {
-    every age in 1..@combs.growing_days {
-      @combs.bars[bar].young[age] <= grown.bars[bar].young[age]
-    }
-  }
+  prove @larvae() == larvae
+  prove @combs.has_no_more_young_than(grown)
 
   to_store = left_over.minus(Food { honey_mg: wax_honey_mg })
   wasted = to_store.minus(@combs.store(to_store))
@@ -438,6 +474,8 @@ export fn Hive.live_day(edit self) -> Day {
     has_lost_young: young_lost > 0,
   })
 
+  prove @larvae() == larvae and @adults.total() + (swarm?.bees else 0) == survivors
+  prove if @adults.total() == 0 { survivors == 0 }
   departure = @outlook(gathered).departure(@rates)
   @gone_ppm = either(@gone_ppm, departure.chance_ppm)
   @upset_ppm = upset_after_a_day(@upset_ppm, @rates)
@@ -488,11 +526,34 @@ fn Hive.outlook(self, gathered: Food) -> Outlook {
 }
 
 fn Hive.lay(edit self, offer: Food, gathered: Food) -> Count {
+  claim result <= @rates.eggs_per_day
+  claim if @adults.total() == 0 or @swarming is :awaiting_queen(_) { result == 0 }
+  claim @young() == (old self).young() + result
+    and @eggs() == (old self).eggs() + result
+    and @larvae() == (old self).larvae()
+  claim @combs.has_no_more_young_than(old @combs)
+  claim @combs.has_food_of(old @combs) and @combs.has_wax_of(old @combs)
+  claim identical(self, Hive { ..old self, combs: @combs })
+
   if not @swarming.has_laying_queen() { return 0 }
   @combs.lay(@census().eggs_wanted(offer, gathered, @rates))
 }
 
 fn Hive.consider_swarming(edit self, conditions: Conditions) -> Swarm? {
+  claim if conditions.has_lost_young { result is none and @swarming is not :queen_cells(_) }
+  claim if result is some(swarm) {
+    old @swarming is :queen_cells(days)
+      and days <= 1
+      and swarm.honey_mg == min(30 * swarm.bees, (old @combs).honey())
+  }
+
+  claim @adults.total() == (old @adults).total() - (result?.bees else 0)
+  claim if (old @adults).total() > 0 { @adults.total() > 0 }
+  claim @combs.honey() == (old @combs).honey() - (result?.honey_mg else 0)
+  claim @combs.pollen() == (old @combs).pollen()
+  claim @combs.has_young_of(old @combs) and @combs.has_wax_of(old @combs)
+  claim identical(self, Hive { ..old self, combs: @combs, adults: @adults, swarming: @swarming })
+
   before = @swarming
   @swarming = before.next(conditions, @rates)
   if not before.sends_swarm(@swarming) { return none }
@@ -504,9 +565,25 @@ fn Hive.consider_swarming(edit self, conditions: Conditions) -> Swarm? {
 
 // The youngest larvae are given up first. With no adults to keep them warm, all the young die.
 fn Hive.lose_neglected_young(edit self, unfed_larvae: Count) -> Count {
+  claim @young() == (old self).young() - result
+  claim if @adults.total() > 0 {
+    result == min(unfed_larvae, (old self).larvae())
+      and @larvae() == (old self).larvae() - result
+      and @eggs() == (old self).eggs()
+  } else {
+    @young() == 0 and @larvae() == 0 and @eggs() == 0
+  }
+
+  claim @combs.has_no_more_young_than(old @combs)
+  claim @combs.has_food_of(old @combs) and @combs.has_wax_of(old @combs)
+  claim identical(self, Hive { ..old self, combs: @combs })
+
   if @adults.count() > 0 {
     return @combs.lose_young(@rates.egg_days, @rates.capping_age(), unfed_larvae)
   }
 
-  @combs.lose_young(0, @rates.growing_days(), @combs.young_between(0, @rates.growing_days()))
+  lost = @combs.lose_young(0, @rates.growing_days(), @combs.young_between(0, @rates.growing_days()))
+  proof older_young_add_to_the_count(@combs, @rates.egg_days, @rates.growing_days())
+  proof older_young_add_to_the_count(@combs, @rates.capping_age(), @rates.growing_days())
+  lost
 }

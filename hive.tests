@@ -58,6 +58,34 @@ test "a colony with no food dies, and stays dead" {
   expect days[2].departure.signs == [:no_bees] and days[2].gone_ppm == 1_000_000
 }
 
+// A colony that has begun to rear young, on the day that its flowers fail.
+fn rearing(stores: Food) -> Hive {
+  var hive = new_colony()
+  _ = live(edit hive, 12)
+  hive.calendar = Calendar.new([])
+  _ = hive.combs.withdraw(hive.stores().minus(stores))
+  hive
+}
+
+test "larvae die on the day that they go without pollen or honey, and eggs and pupae don't" {
+  fed = rearing(Food { honey_mg: 200_000, pollen_mg: 100_000 }).live_day()
+  expect fed.young_lost == 0 and fed.population.larvae > 100
+
+  // Each of these is enough for the adults and for seven larvae.
+  for_adults = fed.population.adults * 10
+  stores = each(
+    Food { honey_mg: 200_000, pollen_mg: 7 * 25 + 24 },
+    Food { honey_mg: for_adults + 7 * 25 + 24, pollen_mg: 100_000 },
+  )
+  hungry = rearing(stores).live_day()
+  expect hungry.young_lost == fed.population.larvae - 7
+  expect hungry.population == Population {
+    ..fed.population,
+    eggs: fed.population.eggs - fed.eggs_laid + hungry.eggs_laid,
+    larvae: 7,
+  }
+}
+
 test "the young die with the last adult" {
   var hive = new_colony()
   _ = live(edit hive, 12)

@@ -53,6 +53,7 @@ pub fn Adults.lose(edit self, count: Count) -> Count {
 // Removes this share of the bees of each age, rounded down, and returns how many that was.
 pub fn Adults.split_off(edit self, percent: Percent) -> Count {
   claim @total() == (old self).total() - result
+  claim 100 * result <= percent * (old self).total()
 
   var gone: Count = 0
   for edit bees in @by_age {

@@ -39,6 +39,8 @@ pub fn Comb.empty_cells(self) -> Count {
   @cells - @young_cells() - @pollen_cells() - @honey_cells()
 }
 
+pub spec fn Comb.younger_than(self, age: Int) -> Int { @young[..age.clamp(0, @young.size)].sum() }
+
 pub fn Comb.has_young(self) -> Bool { @young.any(count => count > 0) }
 
 // The rule for ripeness, as NOTES.md gives it. It's kept apart from the code that it checks.
@@ -66,6 +68,8 @@ pub fn Comb.is_ripe(self, ripe_percent: Count) -> Bool {
 pub fn Comb.grow(edit self) -> Count {
   // **No bee from nowhere.**
   claim [0] + old @young == @young + [result]
+  claim every age in 1..=@young.size { @younger_than(age) == (old self).younger_than(age - 1) }
+  claim @younger_than(@young.size) == (old self).younger_than(@young.size) - result
 
   emerged = @young.remove(@young.size - 1)
   @young.insert(0, 0)
@@ -88,6 +92,8 @@ pub fn Comb.build(edit self, wanted: Count, full_size: Count) -> Count {
 }
 
 pub fn Comb.lay(edit self, eggs: Count) -> Count {
+  claim every age in 1..=@young.size { @younger_than(age) == (old self).younger_than(age) + result }
+
   laid = min(eggs, @empty_cells())
   @young[0] += laid
   laid
@@ -95,6 +101,10 @@ pub fn Comb.lay(edit self, eggs: Count) -> Count {
 
 pub fn Comb.lose_young(edit self, age: Count, count: Count) -> Count {
   require age < @young.size
+  claim result == min(count, (old self).younger_than(age + 1) - (old self).younger_than(age))
+  claim every other in 0..=@young.size {
+    @younger_than(other) == (old self).younger_than(other) - if other > age { result } else { 0 }
+  }
 
   lost = min(count, @young[age])
   @young[age] -= lost

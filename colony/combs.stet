@@ -48,6 +48,7 @@ pub fn Combs.unbuilt_cells(self) -> Count { @bars.sum(comb => @full_size - comb.
 // Counts the young that are at least `from` days old, and less than `to`.
 pub fn Combs.young_between(self, from: Count, to: Count) -> Count {
   require from <= to <= @growing_days
+  claim result == @younger_than(to) - @younger_than(from)
 
   @bars.sum(comb => comb.young[from..to].sum())
 }
@@ -55,6 +56,8 @@ pub fn Combs.young_between(self, from: Count, to: Count) -> Count {
 pub spec fn Combs.honey(self) -> Int { @bars.sum(comb => comb.honey_mg) }
 pub spec fn Combs.pollen(self) -> Int { @bars.sum(comb => comb.pollen_mg) }
 pub spec fn Combs.cells(self) -> Int { @bars.sum(comb => comb.cells) }
+
+pub spec fn Combs.younger_than(self, age: Int) -> Int { @bars.sum(comb => comb.younger_than(age)) }
 
 // The young that have been through every day of every stage.
 pub spec fn Combs.fully_grown(self) -> Int { @bars.sum(comb => comb.young.last() else 0) }
@@ -64,8 +67,31 @@ pub spec fn Combs.has_young_of(self, other: Combs) -> Bool {
     and every bar in 0..@bars.size { @bars[bar].young == other.bars[bar].young }
 }
 
+pub proof fn older_young_add_to_the_count(combs: Combs, from: Int, to: Int) {
+  require from <= to
+  claim 0 <= combs.younger_than(from) <= combs.younger_than(to)
+}
+
+pub proof fn same_young_count_the_same(combs: Combs, other: Combs, age: Int) {
+  about combs.has_young_of(other), combs.younger_than(age)
+  claim if combs.has_young_of(other) { combs.younger_than(age) == other.younger_than(age) }
+}
+
 pub spec fn Combs.has_food_of(self, other: Combs) -> Bool {
   @honey() == other.honey() and @pollen() == other.pollen()
+}
+
+pub spec fn Combs.has_wax_of(self, other: Combs) -> Bool {
+  @cells() == other.cells() and @cells_to_rebuild == other.cells_to_rebuild
+}
+
+// Whether no comb has gained any young, other than new eggs.
+pub spec fn Combs.has_no_more_young_than(self, other: Combs) -> Bool {
+  @bars.size == other.bars.size
+    and @growing_days == other.growing_days
+    and every bar in 0..@bars.size {
+      every age in 1..@growing_days { @bars[bar].young[age] <= other.bars[bar].young[age] }
+    }
 }
 
 pub spec fn Combs.honey_on(self, bars: [Int]) -> Int {
@@ -96,6 +122,8 @@ pub fn Combs.cut(edit self, bar: Int) -> Comb {
 // Makes the young a day older, and returns how many adults emerge.
 pub fn Combs.grow(edit self) -> Count {
   claim result == (old self).fully_grown()
+  claim every age in 1..=@growing_days { @younger_than(age) == (old self).younger_than(age - 1) }
+  claim @younger_than(@growing_days) == (old self).younger_than(@growing_days) - result
   claim every bar in 0..@bars.size {
     every age in 1..@growing_days { @bars[bar].young[age] == (old @bars)[bar].young[age - 1] }
   }
@@ -131,6 +159,11 @@ pub fn Combs.build(edit self, wanted: Count) -> Count {
 }
 
 pub fn Combs.lay(edit self, eggs: Count) -> Count {
+  claim result == min(eggs, (old self).empty_cells())
+  claim every age in 1..=@growing_days {
+    @younger_than(age) == (old self).younger_than(age) + result
+  }
+
   claim every bar in 0..@bars.size {
     every age in 1..@growing_days { @bars[bar].young[age] == (old @bars)[bar].young[age] }
   }
@@ -138,14 +171,28 @@ pub fn Combs.lay(edit self, eggs: Count) -> Count {
   claim @has_food_of(old self) and @cells() == (old self).cells()
 
   var left: Count = eggs
-  for edit comb in @bars { left -= comb.lay(left) }
+  for bar, edit comb in @bars {
+    invariant left == max(eggs - (old @bars)[..bar].sum(each => each.empty_cells()), 0)
+    invariant every age in 1..=@growing_days {
+      @younger_than(age) == (old self).younger_than(age) + eggs - left
+    }
+
+    left -= comb.lay(left)
+  }
+
   eggs - left
 }
 
 // Gives up young that are at least `from` days old and less than `to`. The youngest go first, and
 // among those of one age, the farthest from the entrance.
 pub fn Combs.lose_young(edit self, from: Count, to: Count, count: Count) -> Count {
-  require to <= @growing_days
+  require from <= to <= @growing_days
+  claim result == min(count, (old self).younger_than(to) - (old self).younger_than(from))
+  claim every age in 0..=from { @younger_than(age) == (old self).younger_than(age) }
+  claim every age in to..=@growing_days {
+    @younger_than(age) == (old self).younger_than(age) - result
+  }
+
   claim every bar in 0..@bars.size {
     every age in 0..@growing_days { @bars[bar].young[age] <= (old @bars)[bar].young[age] }
   }
@@ -154,7 +201,44 @@ pub fn Combs.lose_young(edit self, from: Count, to: Count, count: Count) -> Coun
 
   var left: Count = count
   for age in from..to {
-    for edit comb in reverse @bars { left -= comb.lose_young(age, left) }
+    invariant count - left
+      == min(count, (old self).younger_than(age) - (old self).younger_than(from))
+    invariant every other in 0..=from { @younger_than(other) == (old self).younger_than(other) }
+    invariant every other in age..=@growing_days {
+      @younger_than(other) == (old self).younger_than(other) - (count - left)
+    }
+
+    left -= @lose_young_aged(age, left)
+  }
+
+  count - left
+}
+
+fn Combs.lose_young_aged(edit self, age: Count, count: Count) -> Count {
+  require age < @growing_days
+  claim result == min(count, (old self).younger_than(age + 1) - (old self).younger_than(age))
+  claim every other in 0..=@growing_days {
+    @younger_than(other) == (old self).younger_than(other) - if other > age { result } else { 0 }
+  }
+
+  claim every bar in 0..@bars.size {
+    every other in 0..@growing_days { @bars[bar].young[other] <= (old @bars)[bar].young[other] }
+  }
+
+  claim @has_food_of(old self) and @cells() == (old self).cells()
+
+  var left: Count = count
+  for bar, edit comb in reverse @bars {
+    invariant left == max(
+      count - (old @bars)[bar..].sum(each => each.younger_than(age + 1) - each.younger_than(age)),
+      0,
+    )
+    invariant every other in 0..=@growing_days {
+      @younger_than(other)
+        == (old self).younger_than(other) - if other > age { count - left } else { 0 }
+    }
+
+    left -= comb.lose_young(age, left)
   }
 
   count - left

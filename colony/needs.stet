@@ -53,6 +53,8 @@ pub fn haul(jobs: Jobs, offer: Food, rates: Rates) -> Food {
 // Wax is paid for out of what's left of the day's nectar when everyone has eaten, so bees never
 // build in a dearth, or out of their stores.
 pub fn Census.cells_wanted(self, nectar_mg: Mg, rates: Rates) -> Count {
+  claim result * rates.cell_cost_mg() <= max(nectar_mg - @appetite(rates).honey_mg, 0)
+
   spare_mg = max(nectar_mg - @appetite(rates).honey_mg, 0)
   lacking = max(@adults.ceil_div(adults_per_spare_cell) - @empty_cells, 0)
   min(min(lacking, @unbuilt_cells), spare_mg / rates.cell_cost_mg())
@@ -60,6 +62,8 @@ pub fn Census.cells_wanted(self, nectar_mg: Mg, rates: Rates) -> Count {
 
 // The queen lays no more than the colony could nurse, feed as larvae, and keep as adults.
 pub fn Census.eggs_wanted(self, offer: Food, gathered: Food, rates: Rates) -> Count {
+  claim result <= if @adults == 0 { 0 } else { rates.eggs_per_day }
+
   can_nurse = @adults * rates.larvae_per_nurse / adults_per_nurse
   can_rear = min(can_nurse, @larvae_affordable(gathered, rates)) / rates.larva_days
   min(rates.eggs_per_day, min(can_rear, @lives_affordable(offer, rates)))
@@ -87,6 +91,9 @@ pub data Fed { adults: Count, larvae: Count }
 
 // Adults eat first. A larva needs honey, pollen and a nurse.
 pub fn Census.fed(self, gathered: Food, rates: Rates) -> Fed {
+  claim result.adults <= @adults and result.larvae <= @larvae
+  claim result.larvae <= result.adults * rates.larvae_per_nurse
+
   honey_mg = @stores.honey_mg + gathered.honey_mg
   pollen_mg = @stores.pollen_mg + gathered.pollen_mg
   adults = min(@adults, honey_mg / rates.adult_honey_mg)
