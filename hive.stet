@@ -112,6 +112,19 @@ pub data Day {
   still_to_rebuild: WaxCost,
 }
 
+// The prospects that a day's report shows. Only claims use this, to check `Hive.outlook`.
+fn Day.outlook(self, upset_ppm: Ppm, rates: Rates) -> Outlook {
+  Outlook {
+    adults: @population.adults,
+    has_open_brood: @population.eggs > 0 or @population.larvae > 0,
+    honey_mg: @stores.honey_mg,
+    appetite_mg: @population.adults * rates.adult_honey_mg
+      + @population.larvae * rates.larva_honey_mg,
+    gathered_mg: @gathered.honey_mg,
+    upset_ppm,
+  }
+}
+
 // A hive and its colony. The colony is followed as if it never abandons the hive, and each day says
 // how likely it was to.
 pub type Hive {
@@ -426,6 +439,11 @@ export fn Hive.live_day(edit self) -> Day {
     result.departure.chance_ppm == 0 and @gone_ppm == old @gone_ppm
   }
 
+  // The risk is that of the bees, the stores and the flow that the day reports, and none is left
+  // out of the running total.
+  claim result.departure == result.outlook(old @upset_ppm, @rates).departure(@rates)
+  claim @gone_ppm == either(old @gone_ppm, result.departure.chance_ppm)
+
   day = @today
   @today = day_after(day)
   @combs.ripen(@rates.ripening_days)
@@ -514,6 +532,8 @@ fn Hive.census(self) -> Census {
 }
 
 fn Hive.outlook(self, gathered: Food) -> Outlook {
+  claim result.has_open_brood == (@eggs() + @larvae() > 0)
+
   evening = @census()
   Outlook {
     adults: evening.adults,

@@ -63,7 +63,8 @@ fn rearing(stores: Food) -> Hive {
   var hive = new_colony()
   _ = live(edit hive, 12)
   hive.calendar = Calendar.new([])
-  _ = hive.combs.withdraw(hive.stores().minus(stores))
+  _ = hive.combs.withdraw(hive.stores())
+  expect hive.combs.store(stores) == stores
   hive
 }
 
@@ -84,6 +85,30 @@ test "larvae die on the day that they go without pollen or honey, and eggs and p
     eggs: fed.population.eggs - fed.eggs_laid + hungry.eggs_laid,
     larvae: 7,
   }
+}
+
+test "a flow lowers the risk of a colony with empty combs" {
+  (nectar_mg, chance_ppm) = each((120_000, 15_400), (150_000, 9000), (200_000, 0))
+  bloom = Bloom {
+    plant: "coffee",
+    first_day: 1,
+    peak_day: 1,
+    last_day: 9,
+    honey_mg: nectar_mg,
+    pollen_mg: 50_000,
+  }
+
+  start = Start { day: 1, adults: 10_000, combs: 10 }
+  var hive = Hive.new(Calendar.new([bloom]), HiveSize {}, Rates {}, start)
+  expect hive.live_day().departure.chance_ppm == chance_ppm
+}
+
+test "eggs and larvae hold a hungry colony, and pupae don't" {
+  var hive = rearing(Food { honey_mg: 1_000_000, pollen_mg: 500_000 })
+  hive.swarming = :awaiting_queen(20)
+  days = live(edit hive, 8)
+  expect days[6].population.larvae > 0 and days[6].departure.signs == [:low_stores]
+  expect days[7].population.pupae > 0 and days[7].departure.signs == [:low_stores, :no_open_brood]
 }
 
 test "the young die with the last adult" {

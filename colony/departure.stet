@@ -40,6 +40,14 @@ pub fn Outlook.departure(self, rates: Rates) -> Departure {
 
   claim if @adults == 0 { result.chance_ppm == certain }
 
+  // Each sign is shown just when it's true.
+  spec is_short = @honey_mg + max(@gathered_mg - @appetite_mg, 0) * rates.reserve_days
+    < @appetite_mg * rates.reserve_days
+  claim result.signs.has(:no_bees) == (@adults == 0)
+  claim result.signs.has(:low_stores) == (@adults > 0 and is_short)
+  claim result.signs.has(:no_open_brood) == (@adults > 0 and is_short and not @has_open_brood)
+  claim result.signs.has(:disturbed) == (@adults > 0 and @upset_ppm > 0)
+
   if @adults == 0 { return Departure { chance_ppm: certain, signs: [:no_bees] } }
 
   shortage = @shortage_percent(rates)
