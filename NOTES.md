@@ -1,5 +1,8 @@
 # Notes
 
+## Open question
+**Should "less honey never makes it look safer" also hold where honey takes up room?** Today it doesn't, since a fuller hive builds, lays and swarms differently, and the risk is that of the colony that results. With one comb, 10,000 bees and slow foragers (`forager_honey_mg: 20`), 0.33 kg of honey gives no risk that day, but 1 kg gives 0.8%, because foragers turn to building. Over a year such differences add up, so a trial that leaves 2 kg can show more risk than one that leaves none. Closing this would take a risk that ignores what the bees really gathered and reared, and would change the trials' figures. So it's left as it was built, and rule 7 says where it stops.
+
 ## Rules that must always hold
 1. **No bee from nowhere.** Every adult was an egg, a larva and a pupa for the full time of each, or came with the starting colony.
 2. **One thing to a cell.** A cell holds young, pollen, honey or nothing, so a comb never holds more than it has cells for.
@@ -7,7 +10,7 @@
 4. **What I asked to leave is left.** Following the advice never takes the stores below the amount that I named.
 5. **No food from nowhere.** All honey and pollen was there at the start or came from flowers, and all that goes is accounted for.
 6. **Cut wax is paid for.** Rebuilding a comb costs the bees the honey that I was told it would.
-7. **No risk without a warning.** If the colony might leave today, I'm shown a sign, and less honey never makes it look safer.
+7. **No risk without a warning.** If the colony might leave today, I'm shown a sign, and less honey never makes it look safer. That compares one day's chance for two colonies that differ only in their honey. It stops where the honey's room changes the day (see the open question), and doesn't compare two harvests, or the risks of two trials.
 8. **No flowers that nobody saw.** When notes are pooled, a plant is never in flower on a day that none of its notes covers.
 9. **Pooling adds no forage.** On no day does a plant offer more honey or pollen than the largest peak in its notes.
 
@@ -26,4 +29,5 @@
 - Combs are cut whole. Advice works forward from the back of the hive, and doesn't search for the set that comes nearest the amount to leave. An unripe comb may be cut by naming its bar, and a bar that's named twice is cut once.
 - A strong colony in a crowded hive raises queens while nectar is to spare, and swarms when their cells are capped. Making room, the end of the flow or the death of any young calls that off. After a swarm, no eggs are laid until the new queen has emerged and mated, and the colony may then swarm again.
 - The chance of departure comes from low stores and from recent cuts. Pests, heat, rain and fire aren't modelled. A colony with no adults counts as gone for certain.
+- On a day when there isn't enough honey to feed every adult and larva, the chance from hunger is at its greatest: twice `hunger_leaving_ppm`, whatever the brood and the flow. The sign is `low_stores`.
 - Inputs have ranges, far beyond any real hive's, that bound the memory, time and arithmetic: up to 200 bars, 100,000 cells to a comb, a million starting adults, 365 days to a stage, and 36,500 days to a trial. A call with a number outside its range is refused.

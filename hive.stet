@@ -113,10 +113,11 @@ pub data Day {
 }
 
 // The prospects that a day's report shows. Only claims use this, to check `Hive.outlook`.
-fn Day.outlook(self, upset_ppm: Ppm, rates: Rates) -> Outlook {
+fn Day.outlook(self, is_starving: Bool, upset_ppm: Ppm, rates: Rates) -> Outlook {
   Outlook {
     adults: @population.adults,
     has_open_brood: @population.eggs > 0 or @population.larvae > 0,
+    is_starving,
     honey_mg: @stores.honey_mg,
     appetite_mg: @population.adults * rates.adult_honey_mg
       + @population.larvae * rates.larva_honey_mg,
@@ -152,6 +153,19 @@ spec fn Hive.eggs(self) -> Int { @combs.younger_than(@rates.egg_days) }
 
 spec fn Hive.larvae(self) -> Int {
   @combs.younger_than(@rates.egg_days + @rates.larva_days) - @eggs()
+}
+
+// The adults and the larvae that will want feeding today, once everyone is a day older.
+spec fn Hive.adults_due(self) -> Int { @adults.total() - @adults.oldest() + @combs.fully_grown() }
+
+spec fn Hive.larvae_due(self) -> Int {
+  @combs.younger_than(@rates.egg_days + @rates.larva_days - 1)
+    - @combs.younger_than(@rates.egg_days - 1)
+}
+
+spec fn Hive.would_starve(self, gathered: Food) -> Bool {
+  @combs.honey() + gathered.honey_mg
+    < @adults_due() * @rates.adult_honey_mg + @larvae_due() * @rates.larva_honey_mg
 }
 
 // Whether this bar's comb is ripe, by the caller's own `ripe_percent`.
@@ -441,7 +455,8 @@ export fn Hive.live_day(edit self) -> Day {
 
   // The risk is that of the bees, the stores and the flow that the day reports, and none is left
   // out of the running total.
-  claim result.departure == result.outlook(old @upset_ppm, @rates).departure(@rates)
+  spec starved = (old self).would_starve(result.gathered)
+  claim result.departure == result.outlook(starved, old @upset_ppm, @rates).departure(@rates)
   claim @gone_ppm == either(old @gone_ppm, result.departure.chance_ppm)
 
   day = @today
@@ -452,6 +467,7 @@ export fn Hive.live_day(edit self) -> Day {
   spec grown = @combs
 
   morning = @census()
+  prove morning.adults == (old self).adults_due() and morning.larvae == (old self).larvae_due()
   offer = @calendar.offer_on(day)
   jobs = share_out(morning.adults, morning.jobs_wanted(offer, @rates))
   gathered = haul(jobs, offer, @rates)
@@ -494,7 +510,7 @@ export fn Hive.live_day(edit self) -> Day {
 
   prove @larvae() == larvae and @adults.total() + (swarm?.bees else 0) == survivors
   prove if @adults.total() == 0 { survivors == 0 }
-  departure = @outlook(gathered).departure(@rates)
+  departure = @outlook(gathered, morning.is_starving(gathered, @rates)).departure(@rates)
   @gone_ppm = either(@gone_ppm, departure.chance_ppm)
   @upset_ppm = upset_after_a_day(@upset_ppm, @rates)
 
@@ -531,13 +547,14 @@ fn Hive.census(self) -> Census {
   }
 }
 
-fn Hive.outlook(self, gathered: Food) -> Outlook {
+fn Hive.outlook(self, gathered: Food, is_starving: Bool) -> Outlook {
   claim result.has_open_brood == (@eggs() + @larvae() > 0)
 
   evening = @census()
   Outlook {
     adults: evening.adults,
     has_open_brood: @combs.young_between(0, @rates.capping_age()) > 0,
+    is_starving,
     honey_mg: evening.stores.honey_mg,
     appetite_mg: evening.appetite(@rates).honey_mg,
     gathered_mg: gathered.honey_mg,

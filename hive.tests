@@ -1,6 +1,7 @@
+import random
 import ./colony/calendar { Bloom }
 import ./colony/rates { SwarmPercent }
-import ./samples { colony_in_dearth, live, new_colony, two_seasons }
+import ./samples { colony_in_dearth, draw_setup, live, new_colony, two_seasons }
 
 test "a start that doesn't fit the hive is refused" {
   size = HiveSize { bars: 2, cells_per_comb: 10 }
@@ -87,8 +88,8 @@ test "larvae die on the day that they go without pollen or honey, and eggs and p
   }
 }
 
-test "a flow lowers the risk of a colony with empty combs" {
-  (nectar_mg, chance_ppm) = each((120_000, 15_400), (150_000, 9000), (200_000, 0))
+// The first day of 10,000 bees, with this much nectar on offer and this much honey in store.
+fn first_day(nectar_mg: Mg, honey_mg: Mg, combs: Count = 10, rates: Rates = Rates {}) -> Day {
   bloom = Bloom {
     plant: "coffee",
     first_day: 1,
@@ -98,9 +99,51 @@ test "a flow lowers the risk of a colony with empty combs" {
     pollen_mg: 50_000,
   }
 
-  start = Start { day: 1, adults: 10_000, combs: 10 }
-  var hive = Hive.new(Calendar.new([bloom]), HiveSize {}, Rates {}, start)
-  expect hive.live_day().departure.chance_ppm == chance_ppm
+  start = Start { day: 1, adults: 10_000, combs, stores: Food { honey_mg } }
+  var hive = Hive.new(Calendar.new([bloom]), HiveSize {}, rates, start)
+  hive.live_day()
+}
+
+test "a flow lowers the risk of a colony with empty combs" {
+  expect [120_000, 150_000, 200_000].map(nectar_mg => first_day(nectar_mg, 0).departure.chance_ppm)
+    == [15_400, 9000, 0]
+}
+
+test "a colony that starves doesn't look safer for having fewer mouths to feed" {
+  (starved, fed) = (first_day(50_000, 0), first_day(50_000, 50_000))
+  expect starved.died > 5000 and starved.eggs_laid > 0 and fed.eggs_laid == 0
+  expect starved.departure.chance_ppm == fed.departure.chance_ppm == 40_000
+  expect starved.departure.signs == [:low_stores]
+}
+
+// This is where the rule stops, which is an open question in NOTES.md.
+test "more honey can raise a day's risk, by sending foragers off to build" {
+  slow = Rates { forager_honey_mg: 20 }
+  (roomy, full) = (first_day(1_000_000, 330_000, 1, slow), first_day(1_000_000, 1_000_000, 1, slow))
+  expect roomy.jobs.builders == 0 < full.jobs.builders
+  expect roomy.departure.chance_ppm == 0 and full.departure.chance_ppm == 8000
+}
+
+test "on any day that has room, less honey never looks safer" (seed: u64) {
+  var rng = random.new(seed)
+  var hive = draw_setup(edit rng).hive()
+  for _ in 0..40 {
+    // Amounts near one day's food matter most, so two are tried besides the hive's own.
+    var poorer_ppm: Int = certain
+    honey_mg = hive.stores().honey_mg
+    meal_mg = min(honey_mg, hive.census().appetite(hive.rates).honey_mg)
+    for kept_mg in [0, rng.below(meal_mg + 1), meal_mg, honey_mg] {
+      var twin = copy hive
+      _ = twin.combs.withdraw(Food { honey_mg: honey_mg - kept_mg })
+      day = twin.live_day()
+      if day.jobs.builders > 0 or day.swarm is not none or twin.combs.empty_cells() == 0 { break }
+
+      expect day.departure.chance_ppm <= poorer_ppm
+      poorer_ppm = day.departure.chance_ppm
+    }
+
+    _ = hive.live_day()
+  }
 }
 
 test "eggs and larvae hold a hungry colony, and pupae don't" {

@@ -1,5 +1,6 @@
-// A place and a colony for the tests to share.
+// Places and colonies for the tests to share.
 
+import random { Rng }
 import ./colony/calendar { Bloom, Calendar }
 import ./colony/rates { Rates }
 import ./colony/units { Food }
@@ -41,4 +42,78 @@ pub fn live(edit hive: Hive, days: Int) -> List<Day> {
   var lived = List<Day>()
   for _ in 0..days { lived.push(hive.live_day()) }
   lived
+}
+
+// All that a caller gives to `Hive.new`.
+pub data Setup { calendar: Calendar, size: HiveSize, rates: Rates, start: Start }
+
+pub fn Setup.hive(self) -> Hive { Hive.new(@calendar, @size, @rates, @start) }
+
+// Half the time this is the usual rate, and otherwise anything up to three times as much.
+fn near(edit rng: Rng, usual: Int) -> Int {
+  if rng.below(2) == 0 { usual } else { rng.between(1, 3 * usual) }
+}
+
+// Rates from their types' whole ranges nearly always kill a colony on its first day. These give
+// colonies that grow, swarm, go hungry and starve within a few weeks.
+pub fn draw_setup(edit rng: Rng) -> Setup {
+  adults = rng.between(1, [20, 500, 20_000][rng.below(3)])
+  size = HiveSize { bars: rng.between(1, 8), cells_per_comb: rng.between(1, adults) }
+  combs = rng.between(0, size.bars)
+  cells = combs * size.cells_per_comb
+  stores = Food {
+    honey_mg: rng.between(0, cells * 3 / 4 * 330),
+    pollen_mg: rng.between(0, cells / 4 * 230) * rng.below(2),
+  }
+
+  var blooms = List<Bloom>()
+  for _ in 0..3 {
+    first_day = rng.between(1, 30)
+    peak_day = first_day + rng.below(10)
+    blooms.push(Bloom {
+      plant: "coffee",
+      first_day: if blooms.is_empty() { 300 } else { first_day },
+      peak_day,
+      last_day: peak_day + rng.below(30),
+      honey_mg: rng.between(0, adults * [10, 30, 150][rng.below(3)]),
+      pollen_mg: rng.between(0, adults * [2, 30][rng.below(2)]),
+    })
+  }
+
+  Setup {
+    calendar: Calendar.new(blooms),
+    size,
+    rates: draw_rates(edit rng, adults),
+    start: Start { day: 1, adults, combs, stores },
+  }
+}
+
+fn draw_rates(edit rng: Rng, adults: Int) -> Rates {
+  Rates {
+    egg_days: rng.between(1, 3),
+    larva_days: rng.between(1, 4),
+    pupa_days: rng.between(1, 4),
+    adult_days: near(edit rng, 40),
+    eggs_per_day: near(edit rng, 1200),
+    larvae_per_nurse: near(edit rng, 2),
+    adult_honey_mg: near(edit rng, 10),
+    larva_honey_mg: near(edit rng, 25),
+    larva_pollen_mg: near(edit rng, 25),
+    forager_honey_mg: near(edit rng, 120),
+    forager_pollen_mg: near(edit rng, 100),
+    forager_loss_percent: [0, 3, 3, 20, 100][rng.below(5)],
+    builder_wax_mg: near(edit rng, 8),
+    cell_wax_mg: near(edit rng, 15),
+    honey_per_wax: near(edit rng, 7),
+    ripening_days: near(edit rng, 3),
+    ripe_percent: rng.between(0, 100),
+    reserve_days: near(edit rng, 30),
+    crowded_percent: rng.between(0, 100),
+    swarming_adults: rng.between(0, adults),
+    swarm_percent: rng.between(1, 99),
+    mating_days: near(edit rng, 3),
+    hunger_leaving_ppm: [0, 20_000, 20_000, 700_000][rng.below(4)],
+    disturbed_leaving_ppm: near(edit rng, 10_000),
+    settling_days: near(edit rng, 20),
+  }
 }

@@ -24,12 +24,13 @@ pub fn Adults.new(count: Count, life_days: Count) -> Adults {
 }
 
 pub spec fn Adults.total(self) -> Int { @by_age.sum() }
+pub spec fn Adults.oldest(self) -> Int { @by_age.last() else 0 }
 
 pub fn Adults.count(self) -> Count { @by_age.sum() }
 
 // Makes everyone a day older, takes in the bees that have emerged, and returns how many die of age.
 pub fn Adults.grow(edit self, emerged: Count) -> Count {
-  claim @total() == (old self).total() + emerged - result
+  claim result == (old self).oldest() and @total() == (old self).total() + emerged - result
 
   died = @by_age.remove(@by_age.size - 1)
   @by_age.insert(0, emerged)

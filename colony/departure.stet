@@ -5,7 +5,8 @@ import ./units { Count, Mg, Ppm, certain }
 
 // A reason why the colony might leave.
 pub type DepartureSign =
-  // The honey won't last through the colony's `reserve_days`.
+  // The honey won't last through the colony's `reserve_days`. On a day when there isn't enough to
+  // feed everyone, the risk from hunger is at its greatest, with or without brood.
   | low_stores
   // Stores are low, and there are no eggs or larvae to hold the bees. This doubles the risk.
   | no_open_brood
@@ -21,6 +22,8 @@ pub data Departure { chance_ppm: Ppm, signs: List<DepartureSign> }
 pub data Outlook {
   adults: Count,
   has_open_brood: Bool,
+  // There wasn't enough honey today to feed every adult and larva.
+  is_starving: Bool,
   honey_mg: Mg,
   // The honey that the colony wants to eat in a day.
   appetite_mg: Mg,
@@ -33,16 +36,18 @@ pub fn Outlook.departure(self, rates: Rates) -> Departure {
   // **No risk without a warning.**
   claim if result.chance_ppm > 0 { not result.signs.is_empty() }
 
-  // A settled colony with its reserve of honey never leaves, and one with no bees is gone.
-  claim if @adults > 0 and @upset_ppm == 0 and @honey_mg >= @appetite_mg * rates.reserve_days {
+  // A fed, settled colony with its reserve of honey never leaves, and one with no bees is gone.
+  spec has_reserve = @honey_mg >= @appetite_mg * rates.reserve_days
+  claim if @adults > 0 and @upset_ppm == 0 and has_reserve and not @is_starving {
     result.chance_ppm == 0 and result.signs.is_empty()
   }
 
   claim if @adults == 0 { result.chance_ppm == certain }
 
   // Each sign is shown just when it's true.
-  spec is_short = @honey_mg + max(@gathered_mg - @appetite_mg, 0) * rates.reserve_days
-    < @appetite_mg * rates.reserve_days
+  spec is_short = @is_starving
+    or @honey_mg + max(@gathered_mg - @appetite_mg, 0) * rates.reserve_days
+      < @appetite_mg * rates.reserve_days
   claim result.signs.has(:no_bees) == (@adults == 0)
   claim result.signs.has(:low_stores) == (@adults > 0 and is_short)
   claim result.signs.has(:no_open_brood) == (@adults > 0 and is_short and not @has_open_brood)
@@ -58,11 +63,9 @@ pub fn Outlook.departure(self, rates: Rates) -> Departure {
 
   hunger = rates.hunger_leaving_ppm * shortage / 100
   disturbance = rates.disturbed_leaving_ppm * @upset_ppm / certain
+  is_held = @has_open_brood and not @is_starving
   Departure {
-    chance_ppm: either(
-      if @has_open_brood { hunger } else { min(2 * hunger, certain) },
-      disturbance,
-    ),
+    chance_ppm: either(if is_held { hunger } else { min(2 * hunger, certain) }, disturbance),
     signs,
   }
 }
@@ -70,6 +73,9 @@ pub fn Outlook.departure(self, rates: Rates) -> Departure {
 // The share of the reserve that's missing. A colony that's gaining honey counts on gaining more.
 fn Outlook.shortage_percent(self, rates: Rates) -> Int {
   claim 0 <= result <= 100
+
+  // Those who starved have left the appetite, and the flow mustn't look like a surplus for that.
+  if @is_starving { return 100 }
 
   reserve_mg = @appetite_mg * rates.reserve_days
   expected_mg = @honey_mg + max(@gathered_mg - @appetite_mg, 0) * rates.reserve_days

@@ -2,6 +2,7 @@
 const content = Outlook {
   adults: 10_000,
   has_open_brood: true,
+  is_starving: false,
   honey_mg: 3_000_000,
   appetite_mg: 100_000,
   gathered_mg: 0,
@@ -28,6 +29,11 @@ test "having no open brood matters only to a hungry colony" {
   broodless = Outlook { ..content, has_open_brood: false }
   expect judged(broodless) == (0, [])
   expect judged(Outlook { ..broodless, honey_mg: 0 }) == (40_000, [:low_stores, :no_open_brood])
+}
+
+test "neither brood nor a flow holds a colony that's starving" {
+  expect judged(Outlook { ..content, is_starving: true, honey_mg: 0, gathered_mg: 200_000 })
+    == (40_000, [:low_stores])
 }
 
 test "hunger and disturbance combine" {

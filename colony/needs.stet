@@ -30,6 +30,11 @@ pub fn Census.appetite(self, rates: Rates) -> Food {
   Fed { adults: @adults, larvae: @larvae }.meal(rates)
 }
 
+// Whether the stores and the day's haul together have too little honey to feed everyone.
+pub fn Census.is_starving(self, gathered: Food, rates: Rates) -> Bool {
+  @stores.honey_mg + gathered.honey_mg < @appetite(rates).honey_mg
+}
+
 // The bees that each job could use today.
 pub fn Census.jobs_wanted(self, offer: Food, rates: Rates) -> Jobs {
   pollen_goal = @appetite(rates).pollen_mg + @adults * pollen_store_per_adult_mg
