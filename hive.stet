@@ -168,6 +168,26 @@ spec fn Hive.would_starve(self, gathered: Food) -> Bool {
     < @adults_due() * @rates.adult_honey_mg + @larvae_due() * @rates.larva_honey_mg
 }
 
+// The larvae that there are pollen and nurses for.
+spec fn Hive.larvae_fed(self, gathered: Food) -> Int {
+  min(
+    @larvae_due(),
+    min(
+      (@combs.pollen() + gathered.pollen_mg) / @rates.larva_pollen_mg,
+      @adults_due() * @rates.larvae_per_nurse,
+    ),
+  )
+}
+
+// The adults that are left when some of the foragers have been lost.
+spec fn Hive.adults_home(self, jobs: Jobs) -> Int {
+  max(
+    @adults_due()
+      - (jobs.nectar_foragers + jobs.pollen_foragers) * @rates.forager_loss_percent / 100,
+    0,
+  )
+}
+
 // Whether this bar's comb is ripe, by the caller's own `ripe_percent`.
 spec fn Hive.has_ripe_comb(self, bar: Int) -> Bool {
   0 <= bar < @combs.bars.size and @combs.bars[bar].counts_as_ripe(@rates.ripe_percent)
@@ -393,6 +413,24 @@ export fn Hive.live_day(edit self) -> Day {
   claim result.population.larvae <= result.jobs.nurses * @rates.larvae_per_nurse
   claim if @adults.total() == 0 { @young() == 0 }
 
+  // While the honey lasts, adults die only of age or in the field, and larvae only for lack of
+  // pollen or nurses.
+  spec starved = (old self).would_starve(result.gathered)
+  spec larvae_fed = (old self).larvae_fed(result.gathered)
+  spec came_home = (old self).adults_home(result.jobs)
+  claim @adults.total() + (result.swarm?.bees else 0) <= came_home
+  claim if not starved {
+    @adults.total() + (result.swarm?.bees else 0) == came_home
+      and result.eaten.honey_mg
+        == (old self).adults_due() * @rates.adult_honey_mg + larvae_fed * @rates.larva_honey_mg
+      and result.eaten.pollen_mg == larvae_fed * @rates.larva_pollen_mg
+  }
+
+  claim if not starved and came_home > 0 {
+    @larvae() == larvae_fed
+      and @eggs() == (old @combs).younger_than(@rates.egg_days - 1) + result.eggs_laid
+  }
+
   // **No food from nowhere.**
   claim @combs.honey()
     == (old @combs).honey()
@@ -410,6 +448,9 @@ export fn Hive.live_day(edit self) -> Day {
   claim result.gathered.pollen_mg <= @calendar.offer_on(old @today).pollen_mg
   claim result.stores == @stores()
 
+  // Food is wasted only when no cell is empty, though a swarm may then empty some.
+  claim if result.swarm is none and not @combs.is_full() { result.wasted == Food {} }
+
   // **The young are never harvested.**
   claim every bar in result.ripe_bars { @combs.can_cut(bar) }
   claim @lists_ripe_bars(result.ripe_bars)
@@ -425,8 +466,11 @@ export fn Hive.live_day(edit self) -> Day {
   // Comb is built only from the day's spare nectar, and no work is done without bees to do it.
   claim result.wax_honey_mg <= max(result.gathered.honey_mg - result.eaten.honey_mg, 0)
   claim result.cells_built * @rates.cell_wax_mg <= result.jobs.builders * @rates.builder_wax_mg
-  claim result.gathered.honey_mg <= result.jobs.nectar_foragers * @rates.forager_honey_mg
-  claim result.gathered.pollen_mg <= result.jobs.pollen_foragers * @rates.forager_pollen_mg
+  spec on_offer = (old @calendar).offer_on(old @today)
+  claim result.gathered.honey_mg
+    == min(on_offer.honey_mg, result.jobs.nectar_foragers * @rates.forager_honey_mg)
+  claim result.gathered.pollen_mg
+    == min(on_offer.pollen_mg, result.jobs.pollen_foragers * @rates.forager_pollen_mg)
   claim result.jobs.nurses + result.jobs.builders + result.jobs.foragers()
     <= (old @adults).total() + result.emerged
 
@@ -455,7 +499,6 @@ export fn Hive.live_day(edit self) -> Day {
 
   // The risk is that of the bees, the stores and the flow that the day reports, and none is left
   // out of the running total.
-  spec starved = (old self).would_starve(result.gathered)
   claim result.departure == result.outlook(starved, old @upset_ppm, @rates).departure(@rates)
   claim @gone_ppm == either(old @gone_ppm, result.departure.chance_ppm)
 
@@ -586,6 +629,7 @@ fn Hive.consider_swarming(edit self, conditions: Conditions) -> Swarm? {
 
   claim @adults.total() == (old @adults).total() - (result?.bees else 0)
   claim if (old @adults).total() > 0 { @adults.total() > 0 }
+  claim if result is none { identical(@combs, old @combs) }
   claim @combs.honey() == (old @combs).honey() - (result?.honey_mg else 0)
   claim @combs.pollen() == (old @combs).pollen()
   claim @combs.has_young_of(old @combs) and @combs.has_wax_of(old @combs)

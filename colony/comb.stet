@@ -112,12 +112,16 @@ pub fn Comb.lose_young(edit self, age: Count, count: Count) -> Count {
 }
 
 pub fn Comb.store_pollen(edit self, offered_mg: Mg) -> Mg {
+  claim if result < offered_mg or (old self).empty_cells() == 0 { @empty_cells() == 0 }
+
   stored = min(offered_mg, (@pollen_cells() + @empty_cells()) * pollen_per_cell_mg - @pollen_mg)
   @pollen_mg += stored
   stored
 }
 
 pub fn Comb.store_honey(edit self, offered_mg: Mg) -> Mg {
+  claim if result < offered_mg or (old self).empty_cells() == 0 { @empty_cells() == 0 }
+
   stored = min(offered_mg, (@honey_cells() + @empty_cells()) * honey_per_cell_mg - @honey_mg)
   @honey_mg += stored
   stored

@@ -94,6 +94,10 @@ pub spec fn Combs.has_no_more_young_than(self, other: Combs) -> Bool {
     }
 }
 
+pub spec fn Combs.is_full(self) -> Bool {
+  every comb in @bars { comb.empty_cells() == 0 }
+}
+
 pub spec fn Combs.honey_on(self, bars: [Int]) -> Int {
   bars.sum(bar => @bars.get(bar)?.honey_mg else 0)
 }
@@ -160,6 +164,7 @@ pub fn Combs.build(edit self, wanted: Count) -> Count {
 
 pub fn Combs.lay(edit self, eggs: Count) -> Count {
   claim result == min(eggs, (old self).empty_cells())
+  claim result == eggs or @is_full()
   claim every age in 1..=@growing_days {
     @younger_than(age) == (old self).younger_than(age) + result
   }
@@ -176,6 +181,8 @@ pub fn Combs.lay(edit self, eggs: Count) -> Count {
     invariant every age in 1..=@growing_days {
       @younger_than(age) == (old self).younger_than(age) + eggs - left
     }
+
+    invariant left == 0 or every seen in 0..bar { @bars[seen].empty_cells() == 0 }
 
     left -= comb.lay(left)
   }
@@ -247,6 +254,8 @@ fn Combs.lose_young_aged(edit self, age: Count, count: Count) -> Count {
 pub fn Combs.store(edit self, offered: Food) -> Food {
   claim @honey() == (old self).honey() + result.honey_mg
   claim @pollen() == (old self).pollen() + result.pollen_mg
+  claim result == offered or @is_full()
+  claim if (old self).is_full() { @is_full() }
   claim @has_young_of(old self) and @cells() == (old self).cells()
 
   var left = offered

@@ -98,6 +98,17 @@ pub data Fed { adults: Count, larvae: Count }
 pub fn Census.fed(self, gathered: Food, rates: Rates) -> Fed {
   claim result.adults <= @adults and result.larvae <= @larvae
   claim result.larvae <= result.adults * rates.larvae_per_nurse
+  spec wanted_mg = @adults * rates.adult_honey_mg + @larvae * rates.larva_honey_mg
+  claim if @stores.honey_mg + gathered.honey_mg >= wanted_mg {
+    result.adults == @adults
+      and result.larvae == min(
+        @larvae,
+        min(
+          (@stores.pollen_mg + gathered.pollen_mg) / rates.larva_pollen_mg,
+          @adults * rates.larvae_per_nurse,
+        ),
+      )
+  }
 
   honey_mg = @stores.honey_mg + gathered.honey_mg
   pollen_mg = @stores.pollen_mg + gathered.pollen_mg
