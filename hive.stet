@@ -1,15 +1,17 @@
 // Raises a bee colony in a top-bar hive, a day at a time, for a program in Rust.
 
-part trial
+part risk, trial
 
 import ./colony/adults { Adults }
 import ./colony/calendar { Calendar }
 import ./colony/comb { Comb }
-import ./colony/combs { Combs, older_young_add_to_the_count }
-import ./colony/departure { Departure, Outlook, either, upset_after_a_day, upset_by_cut }
+import ./colony/combs { Combs, older_young_add_to_the_count, same_young_emerge_alike }
+import ./colony/departure {
+  Departure, Outlook, Prospects, either, upset_after_a_day, upset_by_cut, worse_is_never_safer,
+}
 import ./colony/harvest { Harvest, WaxCost, choose_bars, cut_bars, wax_cost }
 import ./colony/jobs { Jobs, share_out }
-import ./colony/needs { Census, haul }
+import ./colony/needs { Census, eggs_due, haul, less_honey_never_means_more_eggs }
 import ./colony/rates { Rates }
 import ./colony/swarming { Conditions, Swarm, Swarming, honey_per_swarming_bee_mg }
 import ./colony/units { Count, DayOfYear, Food, Mg, Ppm, certain, day_after }
@@ -112,9 +114,9 @@ pub data Day {
   still_to_rebuild: WaxCost,
 }
 
-// The prospects that a day's report shows. Only claims use this, to check `Hive.outlook`.
-fn Day.outlook(self, is_starving: Bool, upset_ppm: Ppm, rates: Rates) -> Outlook {
-  Outlook {
+// The prospects that a day's report shows.
+spec fn Day.prospects(self, is_starving: Bool, upset_ppm: Int, rates: Rates) -> Prospects {
+  Prospects {
     adults: @population.adults,
     has_open_brood: @population.eggs > 0 or @population.larvae > 0,
     is_starving,
@@ -179,13 +181,10 @@ spec fn Hive.larvae_fed(self, gathered: Food) -> Int {
   )
 }
 
-// The adults that are left when some of the foragers have been lost.
-spec fn Hive.adults_home(self, jobs: Jobs) -> Int {
-  max(
-    @adults_due()
-      - (jobs.nectar_foragers + jobs.pollen_foragers) * @rates.forager_loss_percent / 100,
-    0,
-  )
+// The adults that there's honey for, less the foragers that are lost.
+spec fn Hive.adults_home(self, jobs: Jobs, gathered: Food) -> Int {
+  fed = min(@adults_due(), (@combs.honey() + gathered.honey_mg) / @rates.adult_honey_mg)
+  max(fed - (jobs.nectar_foragers + jobs.pollen_foragers) * @rates.forager_loss_percent / 100, 0)
 }
 
 // Whether this bar's comb is ripe, by the caller's own `ripe_percent`.
@@ -413,15 +412,14 @@ export fn Hive.live_day(edit self) -> Day {
   claim result.population.larvae <= result.jobs.nurses * @rates.larvae_per_nurse
   claim if @adults.total() == 0 { @young() == 0 }
 
-  // While the honey lasts, adults die only of age or in the field, and larvae only for lack of
-  // pollen or nurses.
+  // Adults die only of age, of hunger or in the field. While the honey lasts, larvae die only for
+  // lack of pollen or nurses.
   spec starved = (old self).would_starve(result.gathered)
   spec larvae_fed = (old self).larvae_fed(result.gathered)
-  spec came_home = (old self).adults_home(result.jobs)
-  claim @adults.total() + (result.swarm?.bees else 0) <= came_home
+  spec came_home = (old self).adults_home(result.jobs, result.gathered)
+  claim @adults.total() + (result.swarm?.bees else 0) == came_home
   claim if not starved {
-    @adults.total() + (result.swarm?.bees else 0) == came_home
-      and result.eaten.honey_mg
+    result.eaten.honey_mg
         == (old self).adults_due() * @rates.adult_honey_mg + larvae_fed * @rates.larva_honey_mg
       and result.eaten.pollen_mg == larvae_fed * @rates.larva_pollen_mg
   }
@@ -447,6 +445,7 @@ export fn Hive.live_day(edit self) -> Day {
   claim result.gathered.honey_mg <= @calendar.offer_on(old @today).honey_mg
   claim result.gathered.pollen_mg <= @calendar.offer_on(old @today).pollen_mg
   claim result.stores == @stores()
+  claim result.stores.honey_mg == @combs.honey()
 
   // Food is wasted only when no cell is empty, though a swarm may then empty some.
   claim if result.swarm is none and not @combs.is_full() { result.wasted == Food {} }
@@ -474,6 +473,13 @@ export fn Hive.live_day(edit self) -> Day {
   claim result.jobs.nurses + result.jobs.builders + result.jobs.foragers()
     <= (old @adults).total() + result.emerged
 
+  // The bees forage and lay as their honey allows, whenever room is no object.
+  claim if result.jobs.builders == 0 { (old self).sends_foragers(result.jobs, on_offer) }
+  claim if result.swarm is none {
+    result.eggs_laid <= (old self).eggs_due_on(result, on_offer)
+      and (result.eggs_laid == (old self).eggs_due_on(result, on_offer) or @combs.is_full())
+  }
+
   // A swarm leaves only after its last warning, and never on a day when young died. It takes 30 mg
   // of honey for each bee, or else all that there is.
   claim if result.swarm is some(swarm) {
@@ -499,7 +505,7 @@ export fn Hive.live_day(edit self) -> Day {
 
   // The risk is that of the bees, the stores and the flow that the day reports, and none is left
   // out of the running total.
-  claim result.departure == result.outlook(starved, old @upset_ppm, @rates).departure(@rates)
+  claim result.departure.follows_from(result.prospects(starved, old @upset_ppm, @rates), @rates)
   claim @gone_ppm == either(old @gone_ppm, result.departure.chance_ppm)
 
   day = @today
@@ -513,6 +519,7 @@ export fn Hive.live_day(edit self) -> Day {
   prove morning.adults == (old self).adults_due() and morning.larvae == (old self).larvae_due()
   offer = @calendar.offer_on(day)
   jobs = share_out(morning.adults, morning.jobs_wanted(offer, @rates))
+  prove if jobs.builders == 0 { (old self).sends_foragers(jobs, offer) }
   gathered = haul(jobs, offer, @rates)
 
   // The colony eats its stores before the day's haul, which moves honey out of the queen's way.
@@ -607,6 +614,20 @@ fn Hive.outlook(self, gathered: Food, is_starving: Bool) -> Outlook {
 
 fn Hive.lay(edit self, offer: Food, gathered: Food) -> Count {
   claim result <= @rates.eggs_per_day
+  spec due = if old @swarming is :awaiting_queen(_) {
+    0
+  } else {
+    eggs_due(
+      (old @adults).total(),
+      (old @combs).honey(),
+      (old @combs).pollen(),
+      offer,
+      gathered,
+      old @rates,
+    )
+  }
+
+  claim result <= due and (result == due or @combs.is_full())
   claim if @adults.total() == 0 or @swarming is :awaiting_queen(_) { result == 0 }
   claim @young() == (old self).young() + result
     and @eggs() == (old self).eggs() + result

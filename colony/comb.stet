@@ -39,6 +39,10 @@ pub fn Comb.empty_cells(self) -> Count {
   @cells - @young_cells() - @pollen_cells() - @honey_cells()
 }
 
+pub spec fn Comb.is_full(self) -> Bool {
+  @young.sum() + @pollen_mg.ceil_div(230) + @honey_mg.ceil_div(330) == @cells
+}
+
 pub spec fn Comb.younger_than(self, age: Int) -> Int { @young[..age.clamp(0, @young.size)].sum() }
 
 pub fn Comb.has_young(self) -> Bool { @young.any(count => count > 0) }
@@ -112,7 +116,7 @@ pub fn Comb.lose_young(edit self, age: Count, count: Count) -> Count {
 }
 
 pub fn Comb.store_pollen(edit self, offered_mg: Mg) -> Mg {
-  claim if result < offered_mg or (old self).empty_cells() == 0 { @empty_cells() == 0 }
+  claim if result < offered_mg or (old self).is_full() { @is_full() }
 
   stored = min(offered_mg, (@pollen_cells() + @empty_cells()) * pollen_per_cell_mg - @pollen_mg)
   @pollen_mg += stored
@@ -120,7 +124,7 @@ pub fn Comb.store_pollen(edit self, offered_mg: Mg) -> Mg {
 }
 
 pub fn Comb.store_honey(edit self, offered_mg: Mg) -> Mg {
-  claim if result < offered_mg or (old self).empty_cells() == 0 { @empty_cells() == 0 }
+  claim if result < offered_mg or (old self).is_full() { @is_full() }
 
   stored = min(offered_mg, (@honey_cells() + @empty_cells()) * honey_per_cell_mg - @honey_mg)
   @honey_mg += stored

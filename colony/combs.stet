@@ -77,6 +77,10 @@ pub proof fn same_young_count_the_same(combs: Combs, other: Combs, age: Int) {
   claim if combs.has_young_of(other) { combs.younger_than(age) == other.younger_than(age) }
 }
 
+pub proof fn same_young_emerge_alike(combs: Combs, other: Combs) {
+  claim if combs.has_young_of(other) { combs.fully_grown() == other.fully_grown() }
+}
+
 pub spec fn Combs.has_food_of(self, other: Combs) -> Bool {
   @honey() == other.honey() and @pollen() == other.pollen()
 }
@@ -95,7 +99,7 @@ pub spec fn Combs.has_no_more_young_than(self, other: Combs) -> Bool {
 }
 
 pub spec fn Combs.is_full(self) -> Bool {
-  every comb in @bars { comb.empty_cells() == 0 }
+  every comb in @bars { comb.is_full() }
 }
 
 pub spec fn Combs.honey_on(self, bars: [Int]) -> Int {
@@ -182,7 +186,7 @@ pub fn Combs.lay(edit self, eggs: Count) -> Count {
       @younger_than(age) == (old self).younger_than(age) + eggs - left
     }
 
-    invariant left == 0 or every seen in 0..bar { @bars[seen].empty_cells() == 0 }
+    invariant left == 0 or every seen in 0..bar { @bars[seen].is_full() }
 
     left -= comb.lay(left)
   }
@@ -259,8 +263,20 @@ pub fn Combs.store(edit self, offered: Food) -> Food {
   claim @has_young_of(old self) and @cells() == (old self).cells()
 
   var left = offered
-  for edit comb in @bars { left.pollen_mg -= comb.store_pollen(left.pollen_mg) }
-  for edit comb in reverse @bars { left.honey_mg -= comb.store_honey(left.honey_mg) }
+  for bar, edit comb in @bars {
+    invariant left.pollen_mg == 0 or every seen in 0..bar { @bars[seen].is_full() }
+    invariant not (old self).is_full() or @is_full()
+
+    left.pollen_mg -= comb.store_pollen(left.pollen_mg)
+  }
+
+  for bar, edit comb in reverse @bars {
+    invariant left.honey_mg == 0 or every seen in bar..@bars.size { @bars[seen].is_full() }
+    invariant (left.pollen_mg == 0 and not (old self).is_full()) or @is_full()
+
+    left.honey_mg -= comb.store_honey(left.honey_mg)
+  }
+
   offered.minus(left)
 }
 

@@ -32,6 +32,60 @@ pub data Outlook {
   upset_ppm: Ppm,
 }
 
+// The same facts in exact numbers, so that a claim can work them out from a day's report.
+pub spec data Prospects {
+  adults: Int,
+  has_open_brood: Bool,
+  is_starving: Bool,
+  honey_mg: Int,
+  appetite_mg: Int,
+  gathered_mg: Int,
+  upset_ppm: Int,
+}
+
+pub spec fn Outlook.prospects(self) -> Prospects {
+  Prospects {
+    adults: @adults,
+    has_open_brood: @has_open_brood,
+    is_starving: @is_starving,
+    honey_mg: @honey_mg,
+    appetite_mg: @appetite_mg,
+    gathered_mg: @gathered_mg,
+    upset_ppm: @upset_ppm,
+  }
+}
+
+pub spec fn Prospects.missing_percent(self, rates: Rates) -> Int {
+  if @is_starving { return 100 }
+
+  reserve_mg = @appetite_mg * rates.reserve_days
+  expected_mg = @honey_mg + max(@gathered_mg - @appetite_mg, 0) * rates.reserve_days
+  if reserve_mg <= 0 or expected_mg >= reserve_mg {
+    0
+  } else {
+    100 - expected_mg * 100 / reserve_mg
+  }
+}
+
+pub spec fn Prospects.chance_ppm(self, rates: Rates) -> Int {
+  if @adults == 0 { return certain }
+
+  factor = if @has_open_brood and not @is_starving { 1 } else { 2 }
+  hunger = min(factor * (rates.hunger_leaving_ppm * @missing_percent(rates) / 100), certain)
+  disturbance = rates.disturbed_leaving_ppm * @upset_ppm / certain
+  certain - (certain - hunger) * (certain - disturbance) / certain
+}
+
+// Whether the chance is the right one, and each sign is shown just when it's true.
+pub spec fn Departure.follows_from(self, facts: Prospects, rates: Rates) -> Bool {
+  is_short = facts.adults > 0 and facts.missing_percent(rates) > 0
+  @chance_ppm == facts.chance_ppm(rates)
+    and @signs.has(:no_bees) == (facts.adults == 0)
+    and @signs.has(:low_stores) == is_short
+    and @signs.has(:no_open_brood) == (is_short and not facts.has_open_brood)
+    and @signs.has(:disturbed) == (facts.adults > 0 and facts.upset_ppm > 0)
+}
+
 pub fn Outlook.departure(self, rates: Rates) -> Departure {
   // **No risk without a warning.**
   claim if result.chance_ppm > 0 { not result.signs.is_empty() }
@@ -44,14 +98,7 @@ pub fn Outlook.departure(self, rates: Rates) -> Departure {
 
   claim if @adults == 0 { result.chance_ppm == certain }
 
-  // Each sign is shown just when it's true.
-  spec is_short = @is_starving
-    or @honey_mg + max(@gathered_mg - @appetite_mg, 0) * rates.reserve_days
-      < @appetite_mg * rates.reserve_days
-  claim result.signs.has(:no_bees) == (@adults == 0)
-  claim result.signs.has(:low_stores) == (@adults > 0 and is_short)
-  claim result.signs.has(:no_open_brood) == (@adults > 0 and is_short and not @has_open_brood)
-  claim result.signs.has(:disturbed) == (@adults > 0 and @upset_ppm > 0)
+  claim result.follows_from(@prospects(), rates)
 
   if @adults == 0 { return Departure { chance_ppm: certain, signs: [:no_bees] } }
 
@@ -72,7 +119,7 @@ pub fn Outlook.departure(self, rates: Rates) -> Departure {
 
 // The share of the reserve that's missing. A colony that's gaining honey counts on gaining more.
 fn Outlook.shortage_percent(self, rates: Rates) -> Int {
-  claim 0 <= result <= 100
+  claim 0 <= result <= 100 and result == @prospects().missing_percent(rates)
 
   // Those who starved have left the appetite, and the flow mustn't look like a surplus for that.
   if @is_starving { return 100 }
@@ -88,6 +135,27 @@ pub proof fn less_honey_is_never_safer(outlook: Outlook, less_mg: Mg, rates: Rat
   require less_mg <= outlook.honey_mg
   claim Outlook { ..outlook, honey_mg: less_mg }.departure(rates).chance_ppm
     >= outlook.departure(rates).chance_ppm
+}
+
+// Nor does starving, or having no open brood.
+pub proof fn worse_is_never_safer(worse: Prospects, better: Prospects, rates: Rates) {
+  require worse.honey_mg >= 0
+    and better.honey_mg >= 0
+    and 0 <= worse.upset_ppm <= certain
+    and 0 <= better.upset_ppm <= certain
+  claim if worse.is_no_better_than(better) { worse.chance_ppm(rates) >= better.chance_ppm(rates) }
+}
+
+pub spec fn Prospects.is_no_better_than(self, other: Prospects) -> Bool {
+  if @adults == 0 { return true }
+  if other.adults == 0 or @upset_ppm != other.upset_ppm { return false }
+
+  @is_starving
+    or (not other.is_starving
+      and (other.has_open_brood or not @has_open_brood)
+      and @honey_mg <= other.honey_mg
+      and @appetite_mg == other.appetite_mg
+      and @gathered_mg == other.gathered_mg)
 }
 
 // The chance that at least one of two independent things happens.

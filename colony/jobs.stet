@@ -20,6 +20,14 @@ pub fn share_out(adults: Count, wanted: Jobs) -> Jobs {
   claim result.nectar_foragers <= wanted.nectar_foragers
     and result.pollen_foragers <= wanted.pollen_foragers
 
+  // With no builders, the foragers are shared out as if none had been wanted.
+  spec out = min(adults - result.nurses, wanted.nectar_foragers + wanted.pollen_foragers)
+  claim if result.builders == 0 {
+    result.pollen_foragers
+        == min(wanted.pollen_foragers, max(out / 3, out - wanted.nectar_foragers))
+      and result.nectar_foragers == out - result.pollen_foragers
+  }
+
   nurses = min(adults, wanted.nurses)
   (builders, foragers) = split(adults - nurses, wanted.builders, wanted.foragers())
   (pollen_foragers, nectar_foragers) =

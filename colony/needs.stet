@@ -37,6 +37,14 @@ pub fn Census.is_starving(self, gathered: Food, rates: Rates) -> Bool {
 
 // The bees that each job could use today.
 pub fn Census.jobs_wanted(self, offer: Food, rates: Rates) -> Jobs {
+  claim result.nurses == @larvae.ceil_div(rates.larvae_per_nurse)
+  claim result.nectar_foragers == offer.honey_mg.ceil_div(rates.forager_honey_mg)
+  claim result.pollen_foragers
+    == (@larvae * rates.larva_pollen_mg + 40 * @adults - @stores.pollen_mg).clamp(
+      0,
+      offer.pollen_mg,
+    ).ceil_div(rates.forager_pollen_mg)
+
   pollen_goal = @appetite(rates).pollen_mg + @adults * pollen_store_per_adult_mg
   pollen_wanted = (pollen_goal - @stores.pollen_mg).clamp(0, offer.pollen_mg)
   Jobs {
@@ -68,10 +76,45 @@ pub fn Census.cells_wanted(self, nectar_mg: Mg, rates: Rates) -> Count {
 // The queen lays no more than the colony could nurse, feed as larvae, and keep as adults.
 pub fn Census.eggs_wanted(self, offer: Food, gathered: Food, rates: Rates) -> Count {
   claim result <= if @adults == 0 { 0 } else { rates.eggs_per_day }
+  claim result == eggs_due(@adults, @stores.honey_mg, @stores.pollen_mg, offer, gathered, rates)
 
   can_nurse = @adults * rates.larvae_per_nurse / adults_per_nurse
   can_rear = min(can_nurse, @larvae_affordable(gathered, rates)) / rates.larva_days
   min(rates.eggs_per_day, min(can_rear, @lives_affordable(offer, rates)))
+}
+
+// The same rule in one piece, so that a proof can compare two colonies.
+pub spec fn eggs_due(
+  adults: Int,
+  honey_mg: Int,
+  pollen_mg: Int,
+  offer: Food,
+  gathered: Food,
+  rates: Rates,
+) -> Int {
+  open_days = rates.egg_days + rates.larva_days
+  spare_mg = max(gathered.honey_mg + honey_mg / open_days - adults * rates.adult_honey_mg, 0)
+  can_feed = min(
+    spare_mg / rates.larva_honey_mg,
+    (gathered.pollen_mg + pollen_mg / open_days) / rates.larva_pollen_mg,
+  )
+  can_rear = min(adults * rates.larvae_per_nurse / 4, can_feed) / rates.larva_days
+  life_mg = rates.larva_days * rates.larva_honey_mg + rates.adult_days * rates.adult_honey_mg
+  min(rates.eggs_per_day, min(can_rear, (offer.honey_mg / 3 + honey_mg / 150) / life_mg))
+}
+
+pub proof fn less_honey_never_means_more_eggs(
+  adults: Int,
+  less_mg: Int,
+  more_mg: Int,
+  pollen_mg: Int,
+  offer: Food,
+  gathered: Food,
+  rates: Rates,
+) {
+  require adults >= 0 and pollen_mg >= 0 and 0 <= less_mg <= more_mg
+  claim eggs_due(adults, less_mg, pollen_mg, offer, gathered, rates)
+    <= eggs_due(adults, more_mg, pollen_mg, offer, gathered, rates)
 }
 
 // The larvae that could be fed until they're capped, if every day were like this one.

@@ -1,0 +1,125 @@
+// Proves that less honey never makes a day look safer, by living that day in two hives.
+
+part of hive
+
+// Whether these are the foragers of a day with no builders. Honey has no say in them.
+spec fn Hive.sends_foragers(self, jobs: Jobs, offer: Food) -> Bool {
+  pollen_goal = @larvae_due() * @rates.larva_pollen_mg + 40 * @adults_due()
+  for_pollen =
+    (pollen_goal - @combs.pollen()).clamp(0, offer.pollen_mg).ceil_div(@rates.forager_pollen_mg)
+  for_nectar = offer.honey_mg.ceil_div(@rates.forager_honey_mg)
+  foragers = min(@adults_due() - jobs.nurses, for_nectar + for_pollen)
+  jobs.nurses == min(@adults_due(), @larvae_due().ceil_div(@rates.larvae_per_nurse))
+    and jobs.pollen_foragers == min(for_pollen, max(foragers / 3, foragers - for_nectar))
+    and jobs.nectar_foragers == foragers - jobs.pollen_foragers
+}
+
+// The eggs that the queen would lay on this day, given room, once everyone has eaten.
+spec fn Hive.eggs_due_on(self, day: Day, offer: Food) -> Int {
+  if @swarming is :awaiting_queen(_) { return 0 }
+
+  honey_mg = max(@combs.honey() - day.eaten.honey_mg, 0)
+  pollen_mg = max(@combs.pollen() - day.eaten.pollen_mg, 0)
+  eggs_due(day.population.adults, honey_mg, pollen_mg, offer, day.gathered, @rates)
+}
+
+// Whether the two colonies are the same but for their honey, and where their food is kept.
+spec fn Hive.has_less_honey_than(self, other: Hive) -> Bool {
+  @combs.honey() <= other.combs.honey()
+    and @combs.pollen() == other.combs.pollen()
+    and @combs.has_young_of(other.combs)
+    and identical(self, Hive { ..other, combs: @combs })
+}
+
+// **No risk without a warning.** Honey also takes up room, and so the rule stops at a day when
+// there are builders, a swarm leaves, or the fuller hive ends with no empty cell. Nothing calls
+// this, since its claim is the point.
+pub fn less_honey_never_makes_a_day_safer(take poor: Hive, take rich: Hive) -> ProofOnly<Bool> {
+  claim result
+
+  spec are_twins = poor.has_less_honey_than(rich)
+  spec poor_dawn = poor
+  spec rich_dawn = rich
+  poor_day = poor.live_day()
+  rich_day = rich.live_day()
+  spec has_room = poor_day.jobs.builders == 0
+    and rich_day.jobs.builders == 0
+    and poor_day.swarm is none
+    and rich_day.swarm is none
+    and not rich.combs.is_full()
+  spec applies = are_twins and has_room
+  proof same_young_emerge_alike(poor_dawn.combs, rich_dawn.combs)
+  prove if applies { poor_dawn.adults_due() == rich_dawn.adults_due() }
+  prove if applies { poor_dawn.larvae_due() == rich_dawn.larvae_due() }
+  prove if applies {
+    poor_day.jobs.nectar_foragers == rich_day.jobs.nectar_foragers
+      and poor_day.jobs.pollen_foragers == rich_day.jobs.pollen_foragers
+  }
+
+  prove if applies {
+    poor_day.gathered == rich_day.gathered
+      and poor_day.cells_built == 0
+      and rich_day.cells_built == 0
+  }
+
+  prove if applies {
+    poor_day.population.adults == poor_dawn.adults_home(poor_day.jobs, poor_day.gathered)
+  }
+
+  prove if applies {
+    rich_day.population.adults == rich_dawn.adults_home(poor_day.jobs, poor_day.gathered)
+  }
+
+  proof less_honey_never_keeps_more_adults(poor_dawn, rich_dawn, poor_day.jobs, poor_day.gathered)
+  spec is_fed = applies and not poor_dawn.would_starve(poor_day.gathered)
+  prove if is_fed { not rich_dawn.would_starve(rich_day.gathered) }
+  prove if is_fed {
+    poor_day.eaten == rich_day.eaten and poor_day.population.adults == rich_day.population.adults
+  }
+
+  prove if is_fed {
+    poor_day.wax_honey_mg == 0 and rich_day.wax_honey_mg == 0 and rich_day.wasted.honey_mg == 0
+  }
+
+  prove if is_fed { poor_day.stores.honey_mg <= rich_day.stores.honey_mg }
+  prove if is_fed { poor_day.population.larvae == rich_day.population.larvae }
+  prove if is_fed { poor_day.eggs_laid <= rich_day.eggs_laid } by {
+    less_honey_never_means_more_eggs(
+      poor_day.population.adults,
+      max(poor_dawn.combs.honey() - poor_day.eaten.honey_mg, 0),
+      max(rich_dawn.combs.honey() - poor_day.eaten.honey_mg, 0),
+      max(poor_dawn.combs.pollen() - poor_day.eaten.pollen_mg, 0),
+      poor_dawn.calendar.offer_on(poor_dawn.today),
+      poor_day.gathered,
+      poor_dawn.rates,
+    )
+  }
+
+  prove if is_fed { poor_day.population.eggs <= rich_day.population.eggs }
+  spec worse =
+    poor_day.prospects(poor_dawn.would_starve(poor_day.gathered), poor_dawn.upset_ppm, poor.rates)
+  spec better =
+    rich_day.prospects(rich_dawn.would_starve(rich_day.gathered), rich_dawn.upset_ppm, rich.rates)
+  prove if applies { worse.is_no_better_than(better) }
+  proof worse_is_never_safer(worse, better, poor.rates)
+  proof_only(not applies or poor_day.departure.chance_ppm >= rich_day.departure.chance_ppm)
+}
+
+proof fn less_honey_never_keeps_more_adults(poor: Hive, rich: Hive, jobs: Jobs, gathered: Food) {
+  spec are_alike = poor.rates == rich.rates
+    and poor.adults_due() == rich.adults_due()
+    and poor.combs.honey() <= rich.combs.honey()
+  claim if are_alike {
+    poor.adults_home(jobs, gathered) <= rich.adults_home(jobs, gathered)
+  }
+
+  claim if are_alike and not poor.would_starve(gathered) {
+    poor.adults_home(jobs, gathered) == rich.adults_home(jobs, gathered)
+  }
+
+  older_young_add_to_the_count(
+    poor.combs,
+    poor.rates.egg_days - 1,
+    poor.rates.egg_days + poor.rates.larva_days - 1,
+  )
+}
