@@ -27,15 +27,37 @@ PeakOutsideBloom is Shown {
 
 // The forage around one hive. It's the same every year.
 pub type Calendar { blooms: List<Bloom>, offers: List<Food> } where offers.size == days_in_year
+  claim every at in 0..@offers.size { is_within_peaks(@offers[at], @blooms, at + 1) }
+
+// Whether this is no more than the peak yields of the blooms that are in flower on this day.
+spec fn is_within_peaks(offer: Food, blooms: [Bloom], day: Int) -> Bool {
+  offer.honey_mg <= blooms.sum(bloom => if bloom.flowers_on(day) { bloom.honey_mg } else { 0 })
+    and offer.pollen_mg
+      <= blooms.sum(bloom => if bloom.flowers_on(day) { bloom.pollen_mg } else { 0 })
+}
+
+spec fn Bloom.flowers_on(self, day: Int) -> Bool {
+  if @first_day <= @last_day {
+    @first_day <= day <= @last_day
+  } else {
+    day >= @first_day or day <= @last_day
+  }
+}
 
 // Blooms may come in any order, and those that overlap add up.
 export fn Calendar.new(blooms: [Bloom]) -> Calendar fails PeakOutsideBloom {
+  claim succeeds == every bloom in blooms { bloom.flowers_on(bloom.peak_day) }
+  claim if succeeds { result.blooms == blooms }
+
   if blooms.find_where(bloom => not bloom.covers(bloom.peak_day)) is some(index) {
     fail PeakOutsideBloom { index, plant: blooms[index].plant }
   }
 
   var offers = List<Food>()
   for day in 1..=days_in_year {
+    invariant offers.size == day - 1
+    invariant every at in 0..offers.size { is_within_peaks(offers[at], blooms, at + 1) }
+
     offers.push(Food {
       honey_mg: blooms.sum(bloom => bloom.share(bloom.honey_mg, day)),
       pollen_mg: blooms.sum(bloom => bloom.share(bloom.pollen_mg, day)),
@@ -46,7 +68,12 @@ export fn Calendar.new(blooms: [Bloom]) -> Calendar fails PeakOutsideBloom {
 }
 
 // Returns the most that a colony could gather on this day.
-export fn Calendar.offer_on(self, day: DayOfYear) -> Food { @offers[day - 1] }
+export fn Calendar.offer_on(self, day: DayOfYear) -> Food {
+  // **No food from nowhere.**
+  claim is_within_peaks(result, @blooms, day)
+
+  @offers[day - 1]
+}
 
 // Names each plant that's in flower on this day, once.
 export fn Calendar.plants_on(self, day: DayOfYear) -> List<Text> {
@@ -55,9 +82,15 @@ export fn Calendar.plants_on(self, day: DayOfYear) -> List<Text> {
 
 fn Bloom.days_until(self, day: DayOfYear) -> Int { (day - @first_day).floor_mod(days_in_year) }
 
-fn Bloom.covers(self, day: DayOfYear) -> Bool { @days_until(day) <= @days_until(@last_day) }
+fn Bloom.covers(self, day: DayOfYear) -> Bool {
+  claim result == @flowers_on(day)
+
+  @days_until(day) <= @days_until(@last_day)
+}
 
 fn Bloom.share(self, peak_yield: Yield, day: DayOfYear) -> Mg {
+  claim result <= if @flowers_on(day) { peak_yield } else { 0 }
+
   if not @covers(day) { return 0 }
 
   (now, peak, last) = (@days_until(day), @days_until(@peak_day), @days_until(@last_day))

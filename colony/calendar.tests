@@ -24,6 +24,13 @@ test "blooms that overlap add up, and a plant is named once" {
   expect calendar.plants_on(14).is_empty()
 }
 
+test "the pollen of blooms that overlap adds up too, and only plants in flower are named" {
+  calendar = Calendar.new([bloom(364, 1, 2), Bloom { ..bloom(2, 2, 3), plant: "maize" }])
+  expect calendar.offer_on(2) == Food { honey_mg: 900, pollen_mg: 90 }
+  expect [363, 364, 2, 3, 4].map(day => calendar.plants_on(day).join(" "))
+    == ["", "coffee", "coffee maize", "maize", ""]
+}
+
 test "a peak outside its bloom is refused" {
   expect Calendar.new([bloom(1, 2, 3), bloom(10, 14, 13)]) fails PeakOutsideBloom { index: 1, .. }
 }
