@@ -381,6 +381,7 @@ export fn Hive.harvest_leaving(edit self, leave_mg: Mg) -> Harvest {
   claim @combs.pollen() == (old @combs).pollen() - result.taken.pollen_mg
   claim @combs.cells() == (old @combs).cells() - result.rebuilding.cells
   claim result.rebuilding.is_priced_by(@rates)
+  claim identical(self, Hive { ..old self, combs: @combs, upset_ppm: @upset_ppm })
 
   @harvest(@advise_harvest(leave_mg).bars) catch _ { panic("advised combs can always be cut") }
 }

@@ -23,6 +23,11 @@ test "leaving less honey means lower stores, and more chance of losing the colon
   expect generous.gone_ppm < 100_000 and stripped.gone_ppm > 500_000
 }
 
+// Rule 7 compares single days, and README.md gives these figures to show that.
+test "over a year, leaving more honey isn't always safer" {
+  expect [2, 4].map(leave_kg => year_with([145, 315], leave_kg).gone_ppm / 10_000) == [75, 77]
+}
+
 test "the same amount is safer to leave during a flow than as it ends" {
   expect year_with([110], 8).gone_ppm < year_with([165], 8).gone_ppm
 }
@@ -54,6 +59,7 @@ test "a trial is the same as living the days by hand, and leaves the hive as it 
   expect trial.harvested_mg == first.taken.honey_mg + second.taken.honey_mg
   expect trial.rebuilding.wax_mg == first.rebuilding.wax_mg + second.rebuilding.wax_mg
   expect trial.gone_ppm == days[299].gone_ppm
+  expect trial.lowest_honey_mg == days.map(day => day.stores.honey_mg).sorted()[0]
   expect trial.expected_mg
     == first.taken.honey_mg * (1_000_000 - days[74].gone_ppm) / 1_000_000
       + second.taken.honey_mg * (1_000_000 - days[259].gone_ppm) / 1_000_000

@@ -29,17 +29,48 @@ pub data Trial {
 }
 
 // Returns a second hive in the same state, which goes its own way from here.
-export fn Hive.duplicate(self) -> Hive { self }
+export fn Hive.duplicate(self) -> Hive {
+  claim identical(result, self)
+
+  self
+}
 
 // Says what would happen over the coming days if these visits were made. They may be in any order.
 // This hive isn't changed, so that one plan after another can be tried on it.
 export fn Hive.try_plan(self, plan: [Visit], day_count: TrialDays) -> Trial {
   // **What I asked to leave is left.**
-  claim every made in result.visits { made.respects_reserve() }
+  claim every made in result.visits { made.respects_reserve() and plan.has(made.visit) }
+
+  // **No food from nowhere.**
+  claim result.days.size == day_count
+  claim result.days[day_count - 1].stores.honey_mg
+    == @combs.honey() + result.days.sum(day => day.honey_gained()) - result.harvested_mg
+  claim result.expected_mg <= result.harvested_mg
+
+  // **Cut wax is paid for.**
+  claim result.rebuilding.is_priced_by(@rates)
+  claim result.rebuilding.cells == result.visits.sum(made => made.harvest.rebuilding.cells)
+
+  // **No risk without a warning,** and no day's risk is left out.
+  claim if result.gone_ppm > 0 {
+    any day in result.days { not day.departure.signs.is_empty() }
+  }
+
+  claim every day in result.days { day.departure.chance_ppm <= result.gone_ppm }
 
   var hive = Hive { ..self, gone_ppm: 0 }
   var days = List<Day>(), visits = List<Visited>(), expected_mg: Mg = 0
-  for _ in 0..day_count {
+  for lived in 0..day_count {
+    invariant days.size == lived
+    invariant hive.combs.honey()
+      == @combs.honey()
+        + days.sum(day => day.honey_gained())
+        - visits.sum(made => made.harvest.taken.honey_mg)
+    invariant days.is_empty() or days[days.size - 1].stores.honey_mg == hive.combs.honey()
+    invariant hive.gone_ppm == 0 or any day in days { not day.departure.signs.is_empty() }
+    invariant every day in days { day.departure.chance_ppm <= hive.gone_ppm }
+    invariant expected_mg <= visits.sum(made => made.harvest.taken.honey_mg)
+
     for visit in plan {
       if visit.day != hive.today { continue }
 
@@ -65,4 +96,12 @@ export fn Hive.try_plan(self, plan: [Visit], day_count: TrialDays) -> Trial {
 
 spec fn Visited.respects_reserve(self) -> Bool {
   @harvest.taken.honey_mg == 0 or @harvest.left.honey_mg >= @visit.leave_mg
+}
+
+spec fn Day.honey_gained(self) -> Int {
+  @gathered.honey_mg
+    - @eaten.honey_mg
+    - @wasted.honey_mg
+    - @wax_honey_mg
+    - (@swarm?.honey_mg else 0)
 }
