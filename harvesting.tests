@@ -85,7 +85,9 @@ test "an unripe comb may be cut, and its open honey is reported" {
       .find_where(comb => comb.young_cells == 0 and comb.honey_mg > 0 and not comb.is_ripe)
     else panic("the flow is on")
   comb = colony.combs()[bar]
+  var twin = colony.duplicate()
   expect colony.harvest([bar]).unsealed_mg == comb.honey_mg - comb.sealed_mg > 0
+  expect twin.harvest([bar, 23]).unsealed_mg == comb.honey_mg - comb.sealed_mg
 }
 
 test "rebuilding a full hive costs exactly what the harvest said" {
@@ -129,4 +131,11 @@ test "a second cut adds to the upset of the first, and an empty visit doesn't ca
   _ = colony.harvest([8])
   _ = colony.harvest([])
   expect colony.live_day().departure.chance_ppm == 4583
+}
+
+test "the bees get over the loss of all their comb in the caller's settling_days" {
+  start = Start { day: 120, adults: 8000, combs: 1 }
+  var colony = Hive.new(two_seasons(), HiveSize {}, Rates { settling_days: 3 }, start)
+  _ = colony.harvest([0])
+  expect live(edit colony, 4).map(day => day.departure.chance_ppm) == [10_000, 6666, 3333, 0]
 }

@@ -38,9 +38,9 @@ test "a colony builds and stores in the rains, and lives on its stores between t
 }
 
 test "when nectar and room are plentiful, the builders set the pace of building" {
-  (builder_wax_mg, cells) = each((1, 65), (8, 522))
+  (builder_wax_mg, cell_wax_mg, cells) = each((1, 15, 65), (8, 15, 522), (2, 5, 392))
   start = Start { day: 120, adults: 3000 }
-  var hive = Hive.new(two_seasons(), HiveSize {}, Rates { builder_wax_mg }, start)
+  var hive = Hive.new(two_seasons(), HiveSize {}, Rates { builder_wax_mg, cell_wax_mg }, start)
   day = hive.live_day()
   expect day.jobs.builders == 980 and day.cells_built == cells
 }
@@ -166,6 +166,22 @@ test "the young die with the last adult" {
 test "the year wraps round" {
   var hive = colony_in_dearth(0)
   expect live(edit hive, 366)[364..].map(day => day.day) == [365, 1]
+  expect hive.today() == 2
+}
+
+test "adults live for the caller's adult_days" {
+  var hive = colony_in_dearth(1_000_000, Rates { adult_days: 4 })
+  expect live(edit hive, 5).map(day => day.died) == [2500, 2500, 2500, 2500, 0]
+}
+
+test "honey is sealed at the caller's pace, down to the last milligram" {
+  var hive = colony_in_dearth(1_000_000, Rates { ripening_days: 2 })
+  _ = hive.combs.store(Food { honey_mg: 7 })
+  hive.adults = Adults.new(0, 50)
+  for open_mg in [3, 1, 0] {
+    _ = hive.live_day()
+    expect hive.combs().sum(comb => comb.honey_mg - comb.sealed_mg) == open_mg
+  }
 }
 
 test "a small hive swarms after eight days of warning, and its new queen is raised from an egg" {
@@ -179,6 +195,49 @@ test "a small hive swarms after eight days of warning, and its new queen is rais
   expect days[at + 11].emerged == days[at - 8].eggs_laid > 0
   expect days[at + 1..at + 22].all(day => day.eggs_laid == 0)
   expect days[at + 22].eggs_laid > 0
+}
+
+// A small colony in a half-empty hive, which would never swarm at the usual rates.
+fn eager_to_swarm(nectar_mg: Mg, pollen_mg: Mg) -> Hive {
+  rates = Rates {
+    egg_days: 1,
+    larva_days: 2,
+    pupa_days: 4,
+    mating_days: 2,
+    forager_loss_percent: 0,
+    crowded_percent: 40,
+    swarming_adults: 500,
+    swarm_percent: 25,
+  }
+
+  bloom = Bloom {
+    plant: "coffee",
+    first_day: 1,
+    peak_day: 1,
+    last_day: 365,
+    honey_mg: nectar_mg,
+    pollen_mg,
+  }
+
+  start = Start { day: 1, adults: 1000, combs: 2, stores: Food { honey_mg: 6000 * 330 } }
+  Hive.new(Calendar.new([bloom]), HiveSize { bars: 2 }, rates, start)
+}
+
+test "swarming follows the caller's rates" {
+  var hive = eager_to_swarm(30_000, 10_000)
+  days = live(edit hive, 10)
+  expect days[..4].map(day => day.swarming)
+    == [Swarming.queen_cells(3), :queen_cells(2), :queen_cells(1), :awaiting_queen(6)]
+  expect days[3].swarm?.bees == 230 and days[3].population.adults == 690
+  expect days[9].swarming == :calm
+}
+
+test "a crowded colony raises queens only with nectar to spare, and an egg to raise" {
+  // The 980 adults eat 9,800 mg, and no egg is laid without pollen.
+  (nectar_mg, pollen_mg, swarming) =
+    each((9800, 10_000, Swarming.calm), (9801, 10_000, :queen_cells(3)), (9801, 0, :crowded))
+  var hive = eager_to_swarm(nectar_mg, pollen_mg)
+  expect hive.live_day().swarming == swarming
 }
 
 // A small hive whose swarm is due to leave today.

@@ -65,6 +65,18 @@ test "a trial is the same as living the days by hand, and leaves the hive as it 
       + second.taken.honey_mg * (1_000_000 - days[259].gone_ppm) / 1_000_000
 }
 
+test "a trial carries on from the colony's upset, and from its plans to swarm" {
+  var colony = new_colony(HiveSize { bars: 10 })
+  while colony.live_day().swarming != :queen_cells(3) {}
+  is_cut = each(false, true)
+  if is_cut { _ = colony.harvest_leaving(0) }
+
+  trial = colony.try_plan([], 5)
+  expect trial.days == live(edit colony, 5)
+  expect trial.swarms == if is_cut { 0 } else { 1 }
+  expect trial.days[0].departure.signs.has(:disturbed) == is_cut
+}
+
 test "visits come round every year" {
   trial = new_colony().try_plan([Visit { day: 75, leave_mg: 0 }], 366)
   expect trial.visits.map(made => made.harvest.bars.is_empty()) == [true, false]

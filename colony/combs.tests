@@ -40,3 +40,12 @@ test "young on every comb emerge together, less those that were lost" {
   expect combs.bars.map(comb => comb.young_cells()) == [9, 0, 0, 0]
   expect [combs.grow(), combs.grow()] == [0, 9]
 }
+
+test "the youngest of the young are given up first" {
+  var combs = partly_built()
+  _ = combs.lay(4)
+  _ = combs.grow()
+  _ = combs.lay(3)
+  expect combs.lose_young(0, 2, 5) == 5
+  expect combs.bars[0].young == [0, 2, 0]
+}
