@@ -1,8 +1,9 @@
+import random
 import ./colony/harvest { WaxCost }
 import ./colony/rates { Rates }
 import ./colony/units { Food }
 import ./hive { CombView, Hive, HiveSize, Start }
-import ./samples { colony_in_dearth, live, new_colony, two_seasons }
+import ./samples { colony_in_dearth, draw_setup, live, new_colony, two_seasons }
 
 const comb_mg = 6000 * 330
 
@@ -138,4 +139,43 @@ test "the bees get over the loss of all their comb in the caller's settling_days
   var colony = Hive.new(two_seasons(), HiveSize {}, Rates { settling_days: 3 }, start)
   _ = colony.harvest([0])
   expect live(edit colony, 4).map(day => day.departure.chance_ppm) == [10_000, 6666, 3333, 0]
+}
+
+// The claims say nothing of a call that panics, so this takes living colonies through every call.
+test "a beekeeper who cuts any bars at any time never takes young, and is told the truth" (
+  seed: u64,
+) {
+  var rng = random.new(seed)
+  setup = draw_setup(edit rng)
+  var colony = setup.hive(), owed_mg = 0, warnings = 0
+  for _ in 0..60 {
+    (combs, bees) = (colony.combs(), colony.population())
+    if rng.below(8) == 0 {
+      bars = List.filled_by(rng.below(3), _ => rng.below(combs.size))
+      if bars.any(bar => combs[bar].young_cells > 0) {
+        expect colony.harvest(bars) fails :holds_young(_)
+      } else {
+        cut = colony.harvest(bars)
+        expect cut.taken.honey_mg == Set.of(bars).keys().sum(bar => combs[bar].honey_mg)
+        owed_mg += cut.rebuilding.honey_mg
+      }
+    }
+
+    if rng.below(8) == 0 {
+      leave_mg = rng.between(0, colony.stores().honey_mg)
+      owed_mg += colony.harvest_leaving(leave_mg).rebuilding.honey_mg
+      expect colony.stores().honey_mg >= leave_mg
+    }
+
+    expect colony.population() == bees
+
+    day = colony.live_day()
+    owed_mg = max(owed_mg - day.wax_honey_mg, 0)
+    expect day.still_to_rebuild.honey_mg == owed_mg
+    if day.swarm is not none {
+      expect warnings == setup.rates.egg_days + setup.rates.larva_days
+    }
+
+    warnings = if day.swarming is :queen_cells(_) { warnings + 1 } else { 0 }
+  }
 }
