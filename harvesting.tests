@@ -138,7 +138,9 @@ test "the bees get over the loss of all their comb in the caller's settling_days
   start = Start { day: 120, adults: 8000, combs: 1 }
   var colony = Hive.new(two_seasons(), HiveSize {}, Rates { settling_days: 3 }, start)
   _ = colony.harvest([0])
-  expect live(edit colony, 4).map(day => day.departure.chance_ppm) == [10_000, 6666, 3333, 0]
+  days = live(edit colony, 4)
+  expect days.map(day => day.departure.chance_ppm) == [10_000, 6666, 3333, 0]
+  expect days[3].departure.signs.is_empty()
 }
 
 // The claims say nothing of a call that panics, so this takes living colonies through every call.

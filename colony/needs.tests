@@ -19,6 +19,12 @@ test "jobs follow the young, the room and the flowers" {
     == Jobs { nurses: 1000, builders: 0, nectar_foragers: 0, pollen_foragers: 0 }
 }
 
+test "the builders wanted follow the caller's rates for wax" {
+  // The spare 850 g of nectar pays for 425 cells, of 20 mg each.
+  costly = Rates { cell_wax_mg: 20, honey_per_wax: 100, builder_wax_mg: 5 }
+  expect colony.jobs_wanted(plenty, costly).builders == 1700
+}
+
 test "a colony with pollen in store gathers no more" {
   expect Census { ..colony, stores: plenty }.jobs_wanted(plenty, usual).pollen_foragers == 0
 }
