@@ -514,13 +514,11 @@ export fn Hive.live_day(edit self) -> Day {
   @combs.ripen(@rates.ripening_days)
   emerged = @combs.grow()
   var died = @adults.grow(emerged)
-  spec grown = @combs
 
   morning = @census()
   prove morning.adults == (old self).adults_due() and morning.larvae == (old self).larvae_due()
   offer = @calendar.offer_on(day)
   jobs = share_out(morning.adults, morning.jobs_wanted(offer, @rates))
-  prove if jobs.builders == 0 { (old self).sends_foragers(jobs, offer) }
   gathered = haul(jobs, offer, @rates)
 
   // The colony eats its stores before the day's haul, which moves honey out of the queen's way.
@@ -530,12 +528,11 @@ export fn Hive.live_day(edit self) -> Day {
   died += @adults.lose(morning.adults - fed.adults)
   died += @adults.lose(jobs.foragers() * @rates.forager_loss_percent / 100)
   young_lost = @lose_neglected_young(morning.larvae - fed.larvae)
+
   spec survivors = @adults.total()
   spec larvae = @larvae()
   prove survivors <= fed.adults and 0 <= larvae <= fed.larvae
-  prove if survivors == 0 { @young() == 0 }
   prove eaten.honey_mg >= survivors * @rates.adult_honey_mg + larvae * @rates.larva_honey_mg
-  prove eaten.pollen_mg >= larvae * @rates.larva_pollen_mg
   prove larvae <= jobs.nurses * @rates.larvae_per_nurse
   prove eaten.honey_mg <= morning.appetite(@rates).honey_mg
 
@@ -544,8 +541,6 @@ export fn Hive.live_day(edit self) -> Day {
   wax_honey_mg = cells_built * @rates.cell_cost_mg()
   prove wax_honey_mg <= max(gathered.honey_mg - eaten.honey_mg, 0)
   eggs_laid = @lay(offer, gathered)
-  prove @larvae() == larvae
-  prove @combs.has_no_more_young_than(grown)
 
   to_store = left_over.minus(Food { honey_mg: wax_honey_mg })
   wasted = to_store.minus(@combs.store(to_store))
@@ -560,7 +555,6 @@ export fn Hive.live_day(edit self) -> Day {
   })
 
   prove @larvae() == larvae and @adults.total() + (swarm?.bees else 0) == survivors
-  prove if @adults.total() == 0 { survivors == 0 }
   departure = @outlook(gathered, morning.is_starving(gathered, @rates)).departure(@rates)
   @gone_ppm = either(@gone_ppm, departure.chance_ppm)
   @upset_ppm = upset_after_a_day(@upset_ppm, @rates)

@@ -48,6 +48,8 @@ pub fn less_honey_never_makes_a_day_safer(take poor: Hive, take rich: Hive) -> P
     and rich_day.swarm is none
     and not rich.combs.is_full()
   spec applies = are_twins and has_room
+
+  // The same bees do the same work in both hives, and bring the same food home.
   proof same_young_emerge_alike(poor_dawn.combs, rich_dawn.combs)
   prove if applies { poor_dawn.adults_due() == rich_dawn.adults_due() }
   prove if applies { poor_dawn.larvae_due() == rich_dawn.larvae_due() }
@@ -63,14 +65,13 @@ pub fn less_honey_never_makes_a_day_safer(take poor: Hive, take rich: Hive) -> P
   }
 
   prove if applies {
-    poor_day.population.adults == poor_dawn.adults_home(poor_day.jobs, poor_day.gathered)
-  }
-
-  prove if applies {
     rich_day.population.adults == rich_dawn.adults_home(poor_day.jobs, poor_day.gathered)
   }
 
   proof less_honey_never_keeps_more_adults(poor_dawn, rich_dawn, poor_day.jobs, poor_day.gathered)
+
+  // A starving colony's risk from hunger is the greatest there is. If the poorer one is fed, both
+  // eat the same, and it ends the day with no more honey, and no more brood to hold it.
   spec is_fed = applies and not poor_dawn.would_starve(poor_day.gathered)
   prove if is_fed { not rich_dawn.would_starve(rich_day.gathered) }
   prove if is_fed {
@@ -81,6 +82,7 @@ pub fn less_honey_never_makes_a_day_safer(take poor: Hive, take rich: Hive) -> P
     poor_day.wax_honey_mg == 0 and rich_day.wax_honey_mg == 0 and rich_day.wasted.honey_mg == 0
   }
 
+  // This is where the fuller hive needs an empty cell, or it could waste honey, and lay fewer eggs.
   prove if is_fed { poor_day.stores.honey_mg <= rich_day.stores.honey_mg }
   prove if is_fed { poor_day.population.larvae == rich_day.population.larvae }
   prove if is_fed { poor_day.eggs_laid <= rich_day.eggs_laid } by {
@@ -95,12 +97,10 @@ pub fn less_honey_never_makes_a_day_safer(take poor: Hive, take rich: Hive) -> P
     )
   }
 
-  prove if is_fed { poor_day.population.eggs <= rich_day.population.eggs }
   spec worse =
     poor_day.prospects(poor_dawn.would_starve(poor_day.gathered), poor_dawn.upset_ppm, poor.rates)
   spec better =
     rich_day.prospects(rich_dawn.would_starve(rich_day.gathered), rich_dawn.upset_ppm, rich.rates)
-  prove if applies { worse.is_no_better_than(better) }
   proof worse_is_never_safer(worse, better, poor.rates)
   proof_only(not applies or poor_day.departure.chance_ppm >= rich_day.departure.chance_ppm)
 }

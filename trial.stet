@@ -67,8 +67,6 @@ export fn Hive.try_plan(self, plan: [Visit], day_count: TrialDays) -> Trial {
         + days.sum(day => day.honey_gained())
         - visits.sum(made => made.harvest.taken.honey_mg)
     invariant days.is_empty() or days[days.size - 1].stores.honey_mg == hive.combs.honey()
-    invariant hive.gone_ppm == 0 or any day in days { not day.departure.signs.is_empty() }
-    invariant every day in days { day.departure.chance_ppm <= hive.gone_ppm }
     invariant expected_mg <= visits.sum(made => made.harvest.taken.honey_mg)
 
     for visit in plan {

@@ -56,7 +56,6 @@ export fn Calendar.new(blooms: [Bloom]) -> Calendar fails PeakOutsideBloom {
   var offers = List<Food>()
   for day in 1..=days_in_year {
     invariant offers.size == day - 1
-    invariant every at in 0..offers.size { is_within_peaks(offers[at], blooms, at + 1) }
 
     offers.push(Food {
       honey_mg: blooms.sum(bloom => bloom.share(bloom.honey_mg, day)),

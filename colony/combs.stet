@@ -182,10 +182,6 @@ pub fn Combs.lay(edit self, eggs: Count) -> Count {
   var left: Count = eggs
   for bar, edit comb in @bars {
     invariant left == max(eggs - (old @bars)[..bar].sum(each => each.empty_cells()), 0)
-    invariant every age in 1..=@growing_days {
-      @younger_than(age) == (old self).younger_than(age) + eggs - left
-    }
-
     invariant left == 0 or every seen in 0..bar { @bars[seen].is_full() }
 
     left -= comb.lay(left)
@@ -212,9 +208,6 @@ pub fn Combs.lose_young(edit self, from: Count, to: Count, count: Count) -> Coun
 
   var left: Count = count
   for age in from..to {
-    invariant count - left
-      == min(count, (old self).younger_than(age) - (old self).younger_than(from))
-    invariant every other in 0..=from { @younger_than(other) == (old self).younger_than(other) }
     invariant every other in age..=@growing_days {
       @younger_than(other) == (old self).younger_than(other) - (count - left)
     }

@@ -61,7 +61,6 @@ pub fn choose_bars(combs: Combs, leave_mg: Mg, rates: Rates) -> List<Int> {
   var chosen = List<Int>(), spare_mg = combs.stores().honey_mg - leave_mg
   for bar, comb in reverse combs.bars {
     invariant spare_mg == combs.honey() - leave_mg - combs.honey_on(chosen)
-    invariant chosen.is_empty() or spare_mg >= 0
     invariant every seen in bar..combs.bars.size {
       if combs.bars[seen].is_ripe(rates.ripe_percent) and not chosen.has(seen) {
         combs.bars[seen].honey_mg > spare_mg

@@ -83,7 +83,7 @@ pub fn Census.eggs_wanted(self, offer: Food, gathered: Food, rates: Rates) -> Co
   min(rates.eggs_per_day, min(can_rear, @lives_affordable(offer, rates)))
 }
 
-// The same rule in one piece, so that a proof can compare two colonies.
+// The same rule in exact numbers, so that a proof can compare two colonies.
 pub spec fn eggs_due(
   adults: Int,
   honey_mg: Int,
