@@ -244,7 +244,11 @@ export fn Hive.new(calendar: Calendar, size: HiveSize, rates: Rates, start: Star
 // The day that the colony will live through next.
 export fn Hive.today(self) -> DayOfYear { @today }
 
-export fn Hive.stores(self) -> Food { @combs.stores() }
+export fn Hive.stores(self) -> Food {
+  claim result.honey_mg == @combs.honey() and result.pollen_mg == @combs.pollen()
+
+  @combs.stores()
+}
 
 export fn Hive.population(self) -> Population {
   claim @has_population(result)
