@@ -80,15 +80,35 @@ The same inputs always give the same answers. The library follows a colony that 
 
 For every calendar, hive size and set of rates, and every call that returns:
 
-- **No bee from nowhere.** A colony starts with the adults that you gave it, and no young. It gains adults only from young that have lived every day of the egg, larva and pupa stages.
-- **One thing to a cell.** A comb's young, pollen, honey and empty cells add up to the cells that it has.
-- **The young are never harvested.** A comb with any young is never listed as ripe, recommended or cut. A refused harvest changes nothing.
-- **What you ask to leave is left.** An advised harvest never takes the honey below your amount, and passes over a ripe comb only if it would.
-- **No food from nowhere.** The stores change by exactly what each day and harvest reports, and no more is gathered than the calendar offers. Working out that offer from the blooms is only tested.
-- **Cut wax is paid for.** A harvest counts every cell that it cuts, and quotes the same honey for each as the bees pay to build one.
-- **No risk without a warning.** A day with any chance of departure has a sign. With all else equal, less honey never lowers that day's chance.
+- **No bee from nowhere.** A colony starts with the adults that you gave it, and no young. It gains adults only from young that have lived every day of the egg, larva and pupa stages, and young only from the eggs that a day reports. Each bee is counted once, in its stage.
+- **The unfed don't live on.** The day's meal covers every adult and larva that survives it, and each larva had a nurse. Adults die only of age, of hunger or in the field. While honey and adults last, larvae die only for lack of pollen or nurses.
+- **One thing to a cell.** A comb's young, pollen, honey and empty cells add up to the cells that it has, and its view shows what it holds.
+- **The young are never harvested.** A comb with any young is never listed as ripe, recommended or cut. A harvest cuts the named combs and no others, and a refused one changes nothing. `ripe_bars`, `combs` and each day's report show exactly the combs that are ripe by your `ripe_percent`.
+- **What you ask to leave is left.** An advised harvest never takes the honey below your amount, and passes over a ripe comb only if it would. `harvest_leaving` does just what the advice said.
+- **No food from nowhere.** The stores change by exactly what each day and harvest reports, and a trial's honey adds up in the same way. No more is gathered than the foragers can carry or the calendar offers, and it offers no more than the peaks of the blooms that are in flower. On a day with no swarm, food is wasted only if no cell is left empty.
+- **Cut wax is paid for.** A harvest counts every cell that it cuts, and quotes the same honey for each as the bees pay to build one. Those cells are shown as still to rebuild until as many have been built. The bees build no more than the builders and the day's spare nectar allow.
+- **No swarm without a warning.** A swarm leaves only on the day after queen cells were shown as due, and never on a day when young died. It takes 30 mg of honey for each bee, or all that there is.
+- **No risk without a warning.** A day with any chance of departure has a sign, and a trial with any has such a day. The chance and the signs follow from the bees, stores and flow that the day reports, from whether the honey ran out, and from the upset of recent cuts. A cut never lessens that upset.
+- **Less honey doesn't make a day safer, where there's room.** If two hives differ only in their honey and each lives a day, the one with less never reports a lower chance of departure. This covers a day on which neither has builders or sends a swarm, and the fuller one ends with an empty cell.
 
-The rest is only tested: when a comb counts as ripe, how much the bees lay, gather and build, when they swarm, how large the risk of departure is, a trial's totals, and the Rust caller. Arithmetic is checked at run time, and tested at the ends of the ranges. Nothing here shows that real bees behave like the model.
+### Where "less honey is never safer" stops
+
+Outside those limits it can be false, since honey takes up room, and a fuller hive builds, lays and swarms differently. NOTES.md has an example, as an open question.
+
+**It doesn't hold of a trial's risk.** Leaving less also cuts more comb, and the colony grows differently from then on. One of the tests' colonies has a 75% chance of leaving in a year if 2 kg is left, and 77% if 4 kg is. So try several amounts, and go by the trend.
+
+## What's only tested
+
+- How a bloom's yield climbs and falls, and which plants are named on a day.
+- How many bees build, how the jobs are shared while they do, and how much comb they want. How many eggs are laid on the day of a swarm, and which cells the young and the food go in.
+- How long an adult lives, how many larvae die when the honey runs out, and how fast honey is sealed.
+- When queen cells appear, how long their warning and the wait for a new queen last, and how many bees a swarm takes.
+- The order in which advice picks combs, and the unsealed honey in a harvest.
+- How much a cut upsets the bees, how soon they settle, and just how the days' chances combine.
+- That a trial makes each of its visits, and is the same as living those days by hand. Its expected honey, swarms and lowest stores.
+- The Rust caller.
+
+Arithmetic and the ranges of inputs are checked at run time. That no call panics is tested at the ends of the ranges, and on drawn colonies that grow, swarm, starve and are harvested. Nothing here shows that real bees behave like the model.
 
 The caller's pooling is tested on thousands of drawn sets of notes: that it agrees with a slow model, that a plant is never in flower on a day that none of its notes covers, and that it never offers more than the largest peak in its notes.
 
@@ -97,5 +117,6 @@ The caller's pooling is tested on thousands of drawn sets of notes: that it agre
 | Path | What it has |
 |-|-|
 | hive.stet, trial.stet | The hive, its day, and trials of plans |
+| risk.stet | The proof that less honey doesn't make a day safer |
 | colony/ | The calendar, the combs, the adults, and the rules that they follow |
 | hosts/rust/ | The caller and its tests, which test/hosts.sh builds and runs |
