@@ -100,7 +100,7 @@ Outside those limits it can be false, since honey takes up room, and a fuller hi
 ## What's only tested
 
 - How a bloom's yield climbs and falls, and which plants are named on a day.
-- How many bees build, how the jobs are shared while they do, and how much comb they want. How many eggs are laid on the day of a swarm, and which cells the young and the food go in.
+- How many bees build, how the jobs are shared while they do, and how much comb they want. How many eggs are laid in a full hive or on the day of a swarm, and which cells the young and the food go in.
 - How long an adult lives, how many larvae die when the honey runs out, and how fast honey is sealed.
 - When queen cells appear, how long their warning and the wait for a new queen last, and how many bees a swarm takes.
 - The order in which advice picks combs, and the unsealed honey in a harvest.

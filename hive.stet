@@ -222,6 +222,11 @@ export fn Hive.new(calendar: Calendar, size: HiveSize, rates: Rates, start: Star
     result.combs.bars.size == size.bars and result.combs.full_size == size.cells_per_comb
   }
 
+  // A colony starts with no plans to swarm, and no risk behind it.
+  claim if succeeds {
+    result.swarming == :calm and result.upset_ppm == 0 and result.gone_ppm == 0
+  }
+
   if start.combs > size.bars { fail :more_combs_than_bars }
 
   var combs = Combs.new(size.bars, size.cells_per_comb, rates.growing_days())
@@ -385,7 +390,9 @@ export fn Hive.harvest_leaving(edit self, leave_mg: Mg) -> Harvest {
   claim @combs.pollen() == (old @combs).pollen() - result.taken.pollen_mg
   claim @combs.cells() == (old @combs).cells() - result.rebuilding.cells
   claim result.rebuilding.is_priced_by(@rates)
+  claim @combs.cells_to_rebuild == old @combs.cells_to_rebuild + result.rebuilding.cells
   claim identical(self, Hive { ..old self, combs: @combs, upset_ppm: @upset_ppm })
+  claim @upset_ppm >= old @upset_ppm
 
   @harvest(@advise_harvest(leave_mg).bars) catch _ { panic("advised combs can always be cut") }
 }
