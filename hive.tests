@@ -116,6 +116,13 @@ test "a colony that starves doesn't look safer for having fewer mouths to feed" 
   expect starved.departure.signs == [:low_stores]
 }
 
+test "a better flow doesn't starve a colony by sending its foragers off to build" {
+  // The 9,800 adults eat 98,000 mg, and have no comb yet.
+  day = first_day(each(98_000, 150_000, 1_000_000), 0, 0, Rates { forager_honey_mg: 15 })
+  expect day.eaten.honey_mg == 98_000
+  expect (day.cells_built > 0) == (day.jobs.builders > 0)
+}
+
 // This is where the rule stops, which is an open question in NOTES.md.
 test "more honey can raise a day's risk, by sending foragers off to build" {
   slow = Rates { forager_honey_mg: 20 }
