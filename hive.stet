@@ -485,6 +485,12 @@ export fn Hive.live_day(edit self) -> Day {
   claim result.jobs.nurses + result.jobs.builders + result.jobs.foragers()
     <= (old @adults).total() + result.emerged
 
+  // Nobody starves while others stay home to build, and builders have comb to show for their day.
+  // The wax that's short of a whole cell is let off, and so is the last builder's.
+  claim if starved { result.jobs.builders == 0 }
+  claim (result.jobs.builders - 1) * @rates.builder_wax_mg
+    < (result.cells_built + 1) * @rates.cell_wax_mg
+
   // The bees forage and lay as their honey allows, whenever room is no object.
   claim if result.jobs.builders == 0 { (old self).sends_foragers(result.jobs, on_offer) }
   claim if result.swarm is none {
