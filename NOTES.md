@@ -1,7 +1,7 @@
 # Notes
 
 ## Open question
-**Should "less honey never makes it look safer" also hold where honey takes up room?** Today it doesn't, since a fuller hive builds, lays and swarms differently, and the risk is that of the colony that results. With one comb, 10,000 bees and slow foragers (`forager_honey_mg: 20`), 0.33 kg of honey gives no risk that day, but 1 kg gives 0.8%, because foragers turn to building. Over a year such differences add up, so a trial that leaves 2 kg can show more risk than one that leaves none. Closing this would take a risk that ignores what the bees really gathered and reared, and would change the trials' figures. So it's left as it was built, and rule 7 says where it stops.
+**Should "less honey never makes it look safer" also hold where honey takes up room?** Today it doesn't, since a fuller hive builds, lays and swarms differently, and the risk is that of the colony that results. With one comb, 10,000 bees and slow foragers (`forager_honey_mg: 20`), 0.1 kg of honey gives no risk on a day with 0.2 kg of nectar, but 0.6 kg gives 0.18%, because foragers turn to building. Over a year such differences add up, so a trial that leaves 2 kg can show more risk than one that leaves none. Closing this would take a risk that ignores what the bees really gathered and reared, and would change the trials' figures. So it's left as it was built, and rule 7 says where it stops.
 
 ## Rules that must always hold
 1. **No bee from nowhere.** Every adult was an egg, a larva and a pupa for the full time of each, or came with the starting colony.
@@ -23,7 +23,7 @@
 - The queen lays from the entrance backward, pollen goes beside the young, and honey goes at the back. Food that finds no cell is reported as wasted.
 - Nursing comes before other jobs. Any adult can do any job, whatever its age.
 - The queen lays no more than the colony could nurse, feed as larvae and keep as adults, so a colony with more honey comes through a dearth stronger.
-- Comb is built only when empty cells are short, and only from the day's spare nectar. So a comb that's cut in a dearth waits for the next flow. Any new comb counts toward replacing what was cut.
+- Comb is built only when empty cells are short, and only from the day's spare nectar. So a comb that's cut in a dearth waits for the next flow. No more bees build than the rest can fetch nectar for. Any new comb counts toward replacing what was cut.
 - Adults eat first. A bee or larva that goes unfed dies that day, the oldest adults and the youngest larvae first. All the young die with the last adult.
 - A comb is ripe when it has no young, and sealed honey fills `ripe_percent` of its cells. Pollen in the rest doesn't matter.
 - Combs are cut whole. Advice works forward from the back of the hive, and doesn't search for the set that comes nearest the amount to leave. An unripe comb may be cut by naming its bar, and a bar that's named twice is cut once.

@@ -87,6 +87,7 @@ For every calendar, hive size and set of rates, and every call that returns:
 - **What you ask to leave is left.** An advised harvest never takes the honey below your amount, and passes over a ripe comb only if it would. `harvest_leaving` does just what the advice said.
 - **No food from nowhere.** The stores change by exactly what each day and harvest reports, and a trial's honey adds up in the same way. No more is gathered than the foragers can carry or the calendar offers, and it offers no more than the peaks of the blooms that are in flower. On a day with no swarm, food is wasted only if no cell is left empty.
 - **Cut wax is paid for.** A harvest counts every cell that it cuts, and quotes the same honey for each as the bees pay to build one. Those cells are shown as still to rebuild until as many have been built. The bees build no more than the builders and the day's spare nectar allow.
+- **Builders don't stand idle.** No bee builds on a day when the honey runs out, and the builders' wax all goes into comb, to within one cell and one bee's work.
 - **No swarm without a warning.** A swarm leaves only on the day after queen cells were shown as due, and never on a day when young died. It takes 30 mg of honey for each bee, or all that there is.
 - **No risk without a warning.** A day with any chance of departure has a sign, and a trial with any has such a day. The chance and the signs follow from the bees, stores and flow that the day reports, from whether the honey ran out, and from the upset of recent cuts. A cut never lessens that upset.
 - **Less honey doesn't make a day safer, where there's room.** If two hives differ only in their honey and each lives a day, the one with less never reports a lower chance of departure. This covers a day on which neither has builders or sends a swarm, and the fuller one ends with an empty cell.
@@ -100,7 +101,7 @@ Outside those limits it can be false, since honey takes up room, and a fuller hi
 ## What's only tested
 
 - How a bloom's yield climbs and falls, and which plants are named on a day.
-- How many bees build, how the jobs are shared while they do, and how much comb they want. How many eggs are laid in a full hive or on the day of a swarm, and which cells the young and the food go in.
+- That as many bees build as can be kept at work, how the jobs are shared while they do, and how much comb they want. How many eggs are laid in a full hive or on the day of a swarm, and which cells the young and the food go in.
 - How long an adult lives, how many larvae die when the honey runs out, and how fast honey is sealed.
 - When queen cells appear, how long their warning and the wait for a new queen last, and how many bees a swarm takes.
 - The order in which advice picks combs, and the unsealed honey in a harvest.

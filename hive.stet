@@ -535,8 +535,12 @@ export fn Hive.live_day(edit self) -> Day {
   morning = @census()
   prove morning.adults == (old self).adults_due() and morning.larvae == (old self).larvae_due()
   offer = @calendar.offer_on(day)
-  jobs = share_out(morning.adults, morning.jobs_wanted(offer, @rates))
+  wanted = morning.limit_builders(morning.jobs_wanted(offer, @rates), offer, @rates)
+  jobs = share_out(morning.adults, wanted)
   gathered = haul(jobs, offer, @rates)
+  cells_wanted = morning.cells_wanted(gathered.honey_mg, @rates)
+  prove (jobs.builders - 1) * @rates.builder_wax_mg < cells_wanted * @rates.cell_wax_mg
+  prove if morning.is_starving(gathered, @rates) { jobs.builders == 0 }
 
   // The colony eats its stores before the day's haul, which moves honey out of the queen's way.
   fed = morning.fed(gathered, @rates)
@@ -553,8 +557,9 @@ export fn Hive.live_day(edit self) -> Day {
   prove larvae <= jobs.nurses * @rates.larvae_per_nurse
   prove eaten.honey_mg <= morning.appetite(@rates).honey_mg
 
-  can_build = jobs.builders * @rates.builder_wax_mg / @rates.cell_wax_mg
-  cells_built = @combs.build(min(can_build, morning.cells_wanted(gathered.honey_mg, @rates)))
+  prove cells_wanted <= @combs.bars.size * @combs.full_size - @combs.cells()
+  cells_built = @build(jobs.builders, cells_wanted)
+  prove (jobs.builders - 1) * @rates.builder_wax_mg < (cells_built + 1) * @rates.cell_wax_mg
   wax_honey_mg = cells_built * @rates.cell_cost_mg()
   prove wax_honey_mg <= max(gathered.honey_mg - eaten.honey_mg, 0)
   eggs_laid = @lay(offer, gathered)
@@ -622,6 +627,15 @@ fn Hive.outlook(self, gathered: Food, is_starving: Bool) -> Outlook {
     gathered_mg: gathered.honey_mg,
     upset_ppm: @upset_ppm,
   }
+}
+
+fn Hive.build(edit self, builders: Count, wanted: Count) -> Count {
+  claim result <= wanted and result * @rates.cell_wax_mg <= builders * @rates.builder_wax_mg
+  claim if wanted <= @combs.bars.size * @combs.full_size - (old @combs).cells() {
+    result == wanted or builders * @rates.builder_wax_mg < (result + 1) * @rates.cell_wax_mg
+  }
+
+  @combs.build(min(builders * @rates.builder_wax_mg / @rates.cell_wax_mg, wanted))
 }
 
 fn Hive.lay(edit self, offer: Food, gathered: Food) -> Count {

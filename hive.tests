@@ -126,9 +126,9 @@ test "a better flow doesn't starve a colony by sending its foragers off to build
 // This is where the rule stops, which is an open question in NOTES.md.
 test "more honey can raise a day's risk, by sending foragers off to build" {
   slow = Rates { forager_honey_mg: 20 }
-  (roomy, full) = (first_day(1_000_000, 330_000, 1, slow), first_day(1_000_000, 1_000_000, 1, slow))
+  (roomy, full) = (first_day(200_000, 100_000, 1, slow), first_day(200_000, 600_000, 1, slow))
   expect roomy.jobs.builders == 0 < full.jobs.builders
-  expect roomy.departure.chance_ppm == 0 and full.departure.chance_ppm == 8000
+  expect roomy.departure.chance_ppm == 0 and full.departure.chance_ppm == 1800
 }
 
 test "on any day that has room, less honey never looks safer" (seed: u64) {

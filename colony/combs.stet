@@ -43,7 +43,12 @@ pub fn Combs.capacity(self) -> Count { @bars.size * @full_size }
 pub fn Combs.built_cells(self) -> Count { @bars.sum(comb => comb.cells) }
 pub fn Combs.used_cells(self) -> Count { @built_cells() - @empty_cells() }
 pub fn Combs.empty_cells(self) -> Count { @bars.sum(comb => comb.empty_cells()) }
-pub fn Combs.unbuilt_cells(self) -> Count { @bars.sum(comb => @full_size - comb.cells) }
+
+pub fn Combs.unbuilt_cells(self) -> Count {
+  claim result == @bars.size * @full_size - @cells()
+
+  @bars.sum(comb => @full_size - comb.cells)
+}
 
 // Counts the young that are at least `from` days old, and less than `to`.
 pub fn Combs.young_between(self, from: Count, to: Count) -> Count {
@@ -155,12 +160,18 @@ pub fn Combs.ripen(edit self, ripening_days: Count) {
 
 // The bees finish one comb before they begin the next.
 pub fn Combs.build(edit self, wanted: Count) -> Count {
-  claim result <= wanted and @cells() == (old self).cells() + result
+  claim result == min(wanted, @bars.size * @full_size - (old self).cells())
+  claim @cells() == (old self).cells() + result
   claim @cells_to_rebuild == max(old @cells_to_rebuild - result, 0)
   claim @has_young_of(old self) and @has_food_of(old self)
 
   var left: Count = wanted
-  for edit comb in @bars { left -= comb.build(left, @full_size) }
+  for bar, edit comb in @bars {
+    invariant left == max(wanted - (old @bars)[..bar].sum(each => @full_size - each.cells), 0)
+
+    left -= comb.build(left, @full_size)
+  }
+
   built = wanted - left
   @cells_to_rebuild = max(@cells_to_rebuild - built, 0)
   built

@@ -1,6 +1,6 @@
 // Decides what a colony eats, gathers, builds and lays in a day.
 
-import ./jobs { Jobs }
+import ./jobs { Jobs, share_out }
 import ./rates { Rates }
 import ./units { Count, Food, Mg }
 
@@ -53,6 +53,34 @@ pub fn Census.jobs_wanted(self, offer: Food, rates: Rates) -> Jobs {
     nectar_foragers: offer.honey_mg.ceil_div(rates.forager_honey_mg),
     pollen_foragers: pollen_wanted.ceil_div(rates.forager_pollen_mg),
   }
+}
+
+// Each builder is one bee fewer to fetch the nectar that pays for wax. So this cuts the builders
+// that are wanted down to the most that the other bees can keep at work.
+pub fn Census.limit_builders(self, wanted: Jobs, offer: Food, rates: Rates) -> Jobs {
+  claim result == Jobs { ..wanted, builders: result.builders }
+  claim result.builders == 0 or @keeps_builders_busy(share_out(@adults, result), offer, rates)
+
+  var enough: Count = 0, too_many: Count = wanted.builders + 1
+  while too_many - enough > 1 {
+    invariant enough == 0
+      or @keeps_builders_busy(share_out(@adults, Jobs { ..wanted, builders: enough }), offer, rates)
+
+    builders = (enough + too_many) / 2
+    if @keeps_builders_busy(share_out(@adults, Jobs { ..wanted, builders }), offer, rates) {
+      enough = builders
+    } else {
+      too_many = builders
+    }
+  }
+
+  Jobs { ..wanted, builders: enough }
+}
+
+// Whether the cells that these foragers can pay for would be too many for one builder fewer.
+fn Census.keeps_builders_busy(self, jobs: Jobs, offer: Food, rates: Rates) -> Bool {
+  cells = @cells_wanted(haul(jobs, offer, rates).honey_mg, rates)
+  (jobs.builders - 1) * rates.builder_wax_mg < cells * rates.cell_wax_mg
 }
 
 // The food that the foragers bring home.

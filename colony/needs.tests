@@ -25,6 +25,19 @@ test "the builders wanted follow the caller's rates for wax" {
   expect colony.jobs_wanted(plenty, costly).builders == 1700
 }
 
+test "as many bees build as the foragers can keep at work, and no more" {
+  rates = Rates { forager_honey_mg: each(1, 28, 30, 40, 60, 120), builder_wax_mg: each(1, 8, 100) }
+  wanted = colony.jobs_wanted(plenty, rates)
+  var most = 0
+  for builders in 0..=wanted.builders {
+    jobs = share_out(colony.adults, Jobs { ..wanted, builders })
+    spare_mg = min(jobs.nectar_foragers * rates.forager_honey_mg, plenty.honey_mg) - 150_000
+    if (jobs.builders - 1) * rates.builder_wax_mg < spare_mg / 105 * 15 { most = builders }
+  }
+
+  expect colony.limit_builders(wanted, plenty, rates) == Jobs { ..wanted, builders: most }
+}
+
 test "a colony with pollen in store gathers no more" {
   expect Census { ..colony, stores: plenty }.jobs_wanted(plenty, usual).pollen_foragers == 0
 }
