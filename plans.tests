@@ -2,7 +2,7 @@ import ./colony/calendar { Bloom, Calendar }
 import ./colony/rates { Percent, Rates }
 import ./colony/units { Food, Mg }
 import ./hive { Bees, Hive, HiveSize, Start, Trial, Visit }
-import ./samples { live, new_colony }
+import ./samples { colony_in_dearth, live, new_colony }
 
 // A colony that has been left alone for its first year.
 fn established() -> Hive {
@@ -80,6 +80,14 @@ test "a trial carries on from the colony's upset, and from its plans to swarm" {
 test "visits come round every year" {
   trial = new_colony().try_plan([Visit { day: 75, leave_mg: 0 }], 366)
   expect trial.visits.map(made => made.harvest.bars.is_empty()) == [true, false]
+}
+
+test "two visits on one day cut the same honey, whichever is listed first" {
+  // The two ripe combs hold 1.98 kg and 1.6 kg.
+  colony = colony_in_dearth(3_580_000)
+  (less, more) = (Visit { day: 1, leave_mg: 1_500_000 }, Visit { day: 1, leave_mg: 1_900_000 })
+  expect colony.try_plan([less, more], 1).harvested_mg == 1_980_000
+  expect colony.try_plan([more, less], 1).harvested_mg == 1_980_000
 }
 
 test "a trial doesn't count risks that the colony has already come through" {
