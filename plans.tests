@@ -1,8 +1,9 @@
+import random
 import ./colony/calendar { Bloom, Calendar }
 import ./colony/rates { Percent, Rates }
 import ./colony/units { Food, Mg }
 import ./hive { Bees, Hive, HiveSize, Start, Trial, Visit }
-import ./samples { colony_in_dearth, live, new_colony }
+import ./samples { colony_in_dearth, draw_setup, live, new_colony }
 
 // A colony that has been left alone for its first year.
 fn established() -> Hive {
@@ -88,6 +89,17 @@ test "two visits on one day cut the same honey, whichever is listed first" {
   (less, more) = (Visit { day: 1, leave_mg: 1_500_000 }, Visit { day: 1, leave_mg: 1_900_000 })
   expect colony.try_plan([less, more], 1).harvested_mg == 1_980_000
   expect colony.try_plan([more, less], 1).harvested_mg == 1_980_000
+}
+
+test "a plan gives the same trial in any order" (seed: u64) {
+  var rng = random.new(seed)
+  colony = draw_setup(edit rng).hive()
+  most_mg = colony.stores().honey_mg
+  var plan =
+    List.filled_by(6, _ => Visit { day: rng.between(1, 4), leave_mg: rng.between(0, most_mg) })
+  trial = colony.try_plan(plan, 5)
+  rng.shuffle(edit plan)
+  expect colony.try_plan(plan, 5) == trial
 }
 
 test "a trial doesn't count risks that the colony has already come through" {
