@@ -58,6 +58,8 @@ export fn Hive.try_plan(self, plan: [Visit], day_count: TrialDays) -> Trial {
 
   claim every day in result.days { day.departure.chance_ppm <= result.gone_ppm }
 
+  // Of two visits on one day, the one that leaves less is made first.
+  in_order = plan.sorted_by(visit => visit.leave_mg)
   var hive = Hive { ..self, gone_ppm: 0 }
   var days = List<Day>(), visits = List<Visited>(), expected_mg: Mg = 0
   for lived in 0..day_count {
@@ -69,7 +71,7 @@ export fn Hive.try_plan(self, plan: [Visit], day_count: TrialDays) -> Trial {
     invariant days.is_empty() or days[days.size - 1].stores.honey_mg == hive.combs.honey()
     invariant expected_mg <= visits.sum(made => made.harvest.taken.honey_mg)
 
-    for visit in plan {
+    for visit in in_order {
       if visit.day != hive.today { continue }
 
       cut = hive.harvest_leaving(visit.leave_mg)
