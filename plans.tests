@@ -110,6 +110,13 @@ test "a trial doesn't count risks that the colony has already come through" {
   expect colony.try_plan([], 1).gone_ppm == 0
 }
 
+test "no honey is expected from a colony that has died" {
+  var colony = colony_in_dearth(10_000_000)
+  expect live(edit colony, 60)[59].departure.signs == [:no_bees]
+  trial = colony.try_plan([Visit { day: each(61, 62), leave_mg: 0 }], 5)
+  expect trial.harvested_mg > 0 and trial.expected_mg == 0
+}
+
 type FewDays = Int where 1 <= it <= 3
 
 // The young grow quickly here, so that a short trial has swarms, harvests and famines.
