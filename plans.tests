@@ -117,6 +117,24 @@ test "no honey is expected from a colony that has died" {
   expect trial.harvested_mg > 0 and trial.expected_mg == 0
 }
 
+test "a visit is expected to give its honey times the chance that there are still bees" (
+  seed: u64,
+) {
+  var rng = random.new(seed)
+  var colony = draw_setup(edit rng).hive()
+  _ = live(edit colony, rng.below(60))
+  wait = rng.below(3)
+  trial = colony.try_plan([Visit { day: colony.today() + wait, leave_mg: 0 }], 3)
+
+  var there_ppm = 1_000_000
+  for day in live(edit colony, wait) {
+    there_ppm = there_ppm * (1_000_000 - day.departure.chance_ppm) / 1_000_000
+  }
+
+  if colony.population().adults == 0 { there_ppm = 0 }
+  expect trial.expected_mg == colony.harvest_leaving(0).taken.honey_mg * there_ppm / 1_000_000
+}
+
 type FewDays = Int where 1 <= it <= 3
 
 // The young grow quickly here, so that a short trial has swarms, harvests and famines.
