@@ -75,7 +75,8 @@ export fn Hive.try_plan(self, plan: [Visit], day_count: TrialDays) -> Trial {
       if visit.day != hive.today { continue }
 
       cut = hive.harvest_leaving(visit.leave_mg)
-      expected_mg += cut.taken.honey_mg * (certain - hive.gone_ppm) / certain
+      there_ppm = if hive.adults.count() == 0 { 0 } else { certain - hive.gone_ppm }
+      expected_mg += cut.taken.honey_mg * there_ppm / certain
       visits.push(Visited { visit, harvest: cut })
     }
 
