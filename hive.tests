@@ -247,6 +247,13 @@ test "a crowded colony raises queens only with nectar to spare, and an egg to ra
   expect hive.live_day().swarming == swarming
 }
 
+test "a colony that's too small to spare a bee doesn't swarm, and its queen goes on laying" {
+  // There are 20 adults of each age, and 1% of that is no bee.
+  var hive = eager_to_swarm(30_000, 10_000)
+  hive.rates.swarm_percent = 1
+  expect live(edit hive, 6).all(day => day.swarm is none and day.eggs_laid > 0)
+}
+
 // A small hive whose swarm is due to leave today.
 fn about_to_swarm() -> Hive {
   var hive = new_colony(HiveSize { bars: 10 })
