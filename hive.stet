@@ -507,6 +507,9 @@ export fn Hive.live_day(edit self) -> Day {
       and swarm.honey_mg == min(30 * swarm.bees, swarm.honey_mg + @combs.honey())
   }
 
+  // Every swarm has the old queen in it, at the least.
+  claim if result.swarm is some(swarm) { swarm.bees > 0 }
+
   claim if result.young_lost > 0 { result.swarming is not :queen_cells(_) }
   claim if old @swarming is :awaiting_queen(_) { result.eggs_laid == 0 }
   claim result.swarming == @swarming
