@@ -29,7 +29,7 @@
 - Combs are cut whole. Advice works forward from the back of the hive, and doesn't search for the set that comes nearest the amount to leave. An unripe comb may be cut by naming its bar, and a bar that's named twice is cut once.
 - Where a plan has several visits on one day, the one that leaves least is made first, so the others cut nothing.
 - A strong colony in a crowded hive raises queens while nectar is to spare, and swarms when their cells are capped. Making room, the end of the flow or the death of any young calls that off. After a swarm, no eggs are laid until the new queen has emerged and mated, and the colony may then swarm again.
-- A swarm takes `swarm_percent` of the adults of each age, rounded down, and 30 mg of honey for each. So a tiny colony that's allowed to swarm may report a swarm of no bees.
+- A swarm takes `swarm_percent` of the adults of each age, rounded down, and 30 mg of honey for each. A colony for which that comes to no bees is too weak to swarm.
 - The chance of departure comes from low stores and from recent cuts. Pests, heat, rain and fire aren't modelled. A colony with no adults counts as gone for certain.
 - On a day when there isn't enough honey to feed every adult and larva, the chance from hunger is at its greatest: twice `hunger_leaving_ppm`, whatever the brood and the flow. The sign is `low_stores`.
 - Inputs have ranges, far beyond any real hive's, that bound the memory, time and arithmetic: up to 200 bars, 100,000 cells to a comb, a million starting adults, 365 days to a stage, and 36,500 days to a trial. A call with a number outside its range is refused.

@@ -88,7 +88,7 @@ For every calendar, hive size and set of rates, and every call that returns:
 - **No food from nowhere.** The stores change by exactly what each day and harvest reports, and a trial's honey adds up in the same way. No more is gathered than the foragers can carry or the calendar offers, and it offers no more than the peaks of the blooms that are in flower. On a day with no swarm, food is wasted only if no cell is left empty.
 - **Cut wax is paid for.** A harvest counts every cell that it cuts, and quotes the same honey for each as the bees pay to build one. Those cells are shown as still to rebuild until as many have been built. The bees build no more than the builders and the day's spare nectar allow.
 - **Builders don't stand idle.** No bee builds on a day when the honey runs out, and the builders' wax all goes into comb, to within one cell and one bee's work.
-- **No swarm without a warning.** A swarm leaves only on the day after queen cells were shown as due, and never on a day when young died. It takes 30 mg of honey for each bee, or all that there is.
+- **No swarm without a warning.** A swarm leaves only on the day after queen cells were shown as due, and never on a day when young died. It has at least one bee, and takes 30 mg of honey for each, or all that there is.
 - **No risk without a warning.** A day with any chance of departure has a sign, and a trial with any has such a day. The chance and the signs follow from the bees, stores and flow that the day reports, from whether the honey ran out, and from the upset of recent cuts. A cut never lessens that upset.
 - **Less honey doesn't make a day safer, where there's room.** If two hives differ only in their honey and each lives a day, the one with less never reports a lower chance of departure. This covers a day on which neither has builders or sends a swarm, and the fuller one ends with an empty cell.
 

@@ -572,6 +572,7 @@ export fn Hive.live_day(edit self) -> Day {
 
   swarm = @consider_swarming(Conditions {
     adults: @adults.count(),
+    would_leave: @adults.share(@rates.swarm_percent),
     used_cells: @combs.used_cells(),
     capacity: @combs.capacity(),
     has_spare_nectar: gathered.honey_mg > eaten.honey_mg,
@@ -675,6 +676,10 @@ fn Hive.consider_swarming(edit self, conditions: Conditions) -> Swarm? {
     old @swarming is :queen_cells(days)
       and days <= 1
       and swarm.honey_mg == min(30 * swarm.bees, (old @combs).honey())
+  }
+
+  claim if result is some(swarm) {
+    swarm.bees == (old @adults).share(@rates.swarm_percent) and conditions.would_leave > 0
   }
 
   claim @adults.total() == (old @adults).total() - (result?.bees else 0)

@@ -51,9 +51,12 @@ pub fn Adults.lose(edit self, count: Count) -> Count {
   count - left
 }
 
-// Removes this share of the bees of each age, rounded down, and returns how many that was.
+// Counts this share of the bees of each age, rounded down.
+pub fn Adults.share(self, percent: Percent) -> Count { @by_age.sum(bees => bees * percent / 100) }
+
+// Removes that share, and returns how many it was.
 pub fn Adults.split_off(edit self, percent: Percent) -> Count {
-  claim @total() == (old self).total() - result
+  claim result == (old self).share(percent) and @total() == (old self).total() - result
   claim 100 * result <= percent * (old self).total()
 
   var gone: Count = 0

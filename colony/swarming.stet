@@ -19,6 +19,8 @@ pub data Swarm { bees: Count, honey_mg: Mg }
 // What the bees have to go on, at the end of a day.
 pub data Conditions {
   adults: Count,
+  // The adults that would leave in a swarm today.
+  would_leave: Count,
   used_cells: Count,
   // The cells that the hive would have with a full comb on every bar.
   capacity: Count,
@@ -33,6 +35,7 @@ pub const honey_per_swarming_bee_mg = 30
 fn Conditions.is_crowded(self, rates: Rates) -> Bool {
   @has_spare_nectar
     and @adults >= rates.swarming_adults
+    and @would_leave > 0
     and @used_cells * 100 >= @capacity * rates.crowded_percent
 }
 

@@ -1,5 +1,6 @@
 const packed = Conditions {
   adults: 12_000,
+  would_leave: 7200,
   used_cells: 80,
   capacity: 100,
   has_spare_nectar: true,
@@ -17,6 +18,7 @@ test "room, weakness or a dearth calls the swarm off" {
   eased = each(
     Conditions { ..packed, used_cells: 79 },
     Conditions { ..packed, adults: 11_999 },
+    Conditions { ..packed, would_leave: 0 },
     Conditions { ..packed, has_spare_nectar: false },
   )
   expect Swarming.queen_cells(1).next(eased, Rates {}) == :calm
