@@ -226,6 +226,23 @@ mod tests {
         assert_eq!(why("B,Maize"), "line 2: expected keeper,plant,first,peak,last,honey,pollen");
     }
 
+    const COFFEE: &str = "A,Coffee,75,105,135,900,200";
+
+    #[test]
+    fn an_indented_comment_is_not_a_note() {
+        assert_eq!(pool(&format!("{COFFEE}\n  # B,Coffee,75,105,135,100,20")), pool(COFFEE));
+    }
+
+    #[test]
+    fn a_comment_may_follow_a_byte_order_mark() {
+        assert_eq!(pool(&format!("\u{feff}# Our notes\n{COFFEE}")), pool(COFFEE));
+    }
+
+    #[test]
+    fn a_comment_ends_at_a_carriage_return() {
+        assert_eq!(pool(&format!("# Our notes\r{COFFEE}\r")), pool(COFFEE));
+    }
+
     /// Not every letter that has a capital is in ASCII.
     const PLANTS: [&str; 4] = ["coffee", "coffee 2", "caféier", "ŋŋaano"];
 
