@@ -357,6 +357,29 @@ mod tests {
     }
 
     #[test]
+    fn notes_mean_the_same_however_they_are_laid_out_and_saved() {
+        let mut dice = Dice(4);
+        for _ in 0..1000 {
+            let notes = dice.notes();
+            let mut text = String::from(["", "\u{feff}"][dice.below(2) as usize]);
+            let end = ["\n", "\r\n", "\r"][dice.below(3) as usize];
+            let mut line_count = 0;
+            for note in lines("Coffee", &notes).lines() {
+                let aside = ["", "# A remark", "#B,Coffee,1,2,3,4,5"][dice.below(3) as usize];
+                for line in [aside, note] {
+                    let space = ["", " ", "\t"][dice.below(3) as usize];
+                    text += &format!("{space}{line}{space}{end}");
+                    line_count += 1;
+                }
+            }
+
+            assert_eq!(pool(&text).map(sorted), Ok(model("Coffee", &notes)), "{text:?}");
+            let why = pool(&(text + "B,Maize")).unwrap_err();
+            assert!(why.starts_with(&format!("line {}:", line_count + 1)), "{why}");
+        }
+    }
+
+    #[test]
     fn a_plant_never_flowers_outside_its_notes_or_offers_more_than_their_largest_peak() {
         let mut dice = Dice(2);
         for _ in 0..1000 {
