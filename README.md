@@ -20,7 +20,7 @@ The first line writes the crate `stet_hive`. The second runs a small caller, whi
 
 ## How notes are pooled
 
-Each line of the notes is `keeper,plant,first,peak,last,honey,pollen`, as in hosts/rust/notes.csv.
+Each line of the notes is `keeper,plant,first,peak,last,honey,pollen`, as in hosts/rust/notes.csv. A line that begins with `#`, indented or not, is a comment.
 
 - Names that differ only in capitals are one plant. It's shown as its first note spells it, and is listed once on any day.
 - Two notes on a plant are of the same flowering if they share at least one day, directly or through other notes on that plant. First and last days count, and a note may run over the new year. Otherwise they're separate flowerings, and each counts in full. So a plant that flowers in both rainy seasons needs only one name.

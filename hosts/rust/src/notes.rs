@@ -8,8 +8,10 @@ const YEAR: i64 = 365;
 /// Names that differ only in capitals are one plant, which is spelled as in its first note.
 pub fn pool(text: &str) -> Result<Vec<Bloom>, String> {
     let mut by_plant: BTreeMap<String, Vec<Bloom>> = BTreeMap::new();
-    for (index, line) in text.lines().enumerate() {
-        if line.trim().is_empty() || line.starts_with('#') {
+    // Some editors and spreadsheets begin with a byte order mark, or end lines with a carriage return.
+    let text = text.trim_start_matches('\u{feff}').replace("\r\n", "\n");
+    for (index, line) in text.split(['\n', '\r']).map(str::trim).enumerate() {
+        if line.is_empty() || line.starts_with('#') {
             continue;
         }
         let mut note = parse(line).map_err(|why| format!("line {}: {why}", index + 1))?;
