@@ -18,6 +18,8 @@ The first line writes the crate `stet_hive`. The second runs a small caller, whi
 
 "Expect" allows for the chance that the colony has gone before a harvest. "Wax costs" is the honey that the bees will eat to replace the cut comb.
 
+The caller's days are fixed, and suit the sample notes: its swarm moves in on 1 March, and it prints the days of each harvest above the table. If your flows come at other times, change `TIMINGS` in hosts/rust/src/main.rs, or "end of flow" won't be the end of yours.
+
 ## How notes are pooled
 
 Each line of the notes is `keeper,plant,first,peak,last,honey,pollen`, as in hosts/rust/notes.csv. A line that begins with `#`, indented or not, is a comment.

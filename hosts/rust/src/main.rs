@@ -61,7 +61,9 @@ fn show_first_year(hive: &mut Hive, calendar: &Calendar) -> Outcome<()> {
 }
 
 fn compare_plans(hive: &Hive) -> Outcome<()> {
-    println!("\nIts second year, with a harvest for each rainy season\n");
+    println!("\nIts second year, with a harvest for each rainy season");
+    let timings = TIMINGS.map(|(name, [first, second])| format!("{name} is days {first} and {second}"));
+    println!("({}, whatever the notes say)\n", timings.join(", "));
     println!("harvest at   leave kg  cut kg  expect kg  wax costs kg  lowest kg  swarms  may leave");
     for (name, days) in TIMINGS {
         for leave_kg in [0, 5, 10, 15, 20] {

@@ -80,6 +80,15 @@ fn a_capital_letter_does_not_make_another_plant() {
 }
 
 #[test]
+fn the_table_says_which_days_its_headings_stand_for() {
+    let report = report("late-flow", "Akello,Coffee,140,170,210,900,200\n");
+    assert!(report.contains(
+        "(mid-flow is days 115 and 290, end of flow is days 165 and 345, dry season is days 205 and 20, \
+         whatever the notes say)"
+    ));
+}
+
+#[test]
 fn mistakes_are_reported() {
     assert_eq!(apiary(&[]).status.code(), Some(2));
     let output = apiary(&["Cargo.toml"]);
