@@ -98,7 +98,7 @@ For every calendar, hive size and set of rates, and every call that returns:
 
 Outside those limits it can be false, since honey takes up room, and a fuller hive builds, lays and swarms differently. NOTES.md has an example, as an open question.
 
-**It doesn't hold of a trial's risk.** Leaving less also cuts more comb, and the colony grows differently from then on. One of the tests' colonies has a 75% chance of leaving in a year if 2 kg is left, and 77% if 4 kg is. So try several amounts, and go by the trend.
+**It doesn't hold of a trial's risk.** Leaving less also cuts more comb, and the colony grows differently from then on. One of the tests' colonies has a 75% chance of leaving in a year if 2 kg is left, and 77% if 4 kg is. The gap can be wide: on other days it has 26% for 10 kg, and 58% for 11 kg. Combs are cut whole, so up to a comb more is left than you asked, and there the plan for 10 kg happens to leave more. So try several amounts, and go by the trend. Each visit's `left` says what really stayed.
 
 ## What's only tested
 

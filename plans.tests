@@ -29,6 +29,14 @@ test "over a year, leaving more honey isn't always safer" {
   expect [2, 4].map(leave_kg => year_with([145, 315], leave_kg).gone_ppm / 10_000) == [75, 77]
 }
 
+// README.md gives these figures too. Combs are cut whole, so up to a comb more is left than was
+// asked.
+test "asking to leave more can leave less, and double the risk" {
+  (ten, eleven) = (year_with([180, 345], 10), year_with([180, 345], 11))
+  expect eleven.visits[1].harvest.left.honey_mg < ten.visits[1].harvest.left.honey_mg
+  expect [ten.gone_ppm / 10_000, eleven.gone_ppm / 10_000] == [26, 58]
+}
+
 test "the same amount is safer to leave during a flow than as it ends" {
   expect year_with([110], 8).gone_ppm < year_with([165], 8).gone_ppm
 }
