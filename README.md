@@ -29,7 +29,7 @@ Each line of the notes is `keeper,plant,first,peak,last,honey,pollen`, as in hos
 - The notes of each flowering are averaged by themselves: the peak day, the days before it and after it, the honey and the pollen, each rounded down to a day or a milligram.
 - Peaks are averaged along the stretch of days that those notes cover, and never across a gap in it. Where they cover the whole year, each peak is reached the short way round from the first note's.
 
-These rules have limits. Any other difference in spelling makes another plant, so the forage of "Black-jack" and "Blackjack" adds up. Notes on one season that share no day count as two flowerings, and a long note that shares a day with both seasons makes them one.
+These rules have limits. Any other difference in spelling makes another plant, so the forage of "Black-jack" and "Blackjack" adds up. Quotation marks count as spelling, so save the notes without them. Notes on one season that share no day count as two flowerings, and a long note that shares a day with both seasons makes them one.
 
 ## Call it
 
@@ -91,7 +91,7 @@ For every calendar, hive size and set of rates, and every call that returns:
 - **Cut wax is paid for.** A harvest counts every cell that it cuts, and quotes the same honey for each as the bees pay to build one. Those cells are shown as still to rebuild until as many have been built. The bees build no more than the builders and the day's spare nectar allow.
 - **Builders don't stand idle.** No bee builds on a day when the honey runs out, and the builders' wax all goes into comb, to within one cell and one bee's work.
 - **No swarm without a warning.** A swarm leaves only on the day after queen cells were shown as due, and never on a day when young died. It has at least one bee, and takes 30 mg of honey for each, or all that there is.
-- **No risk without a warning.** A day with any chance of departure has a sign, and a trial with any has such a day. The chance and the signs follow from the bees, stores and flow that the day reports, from whether the honey ran out, and from the upset of recent cuts. A cut never lessens that upset.
+- **No risk without a warning.** A day with any chance of departure has a sign, and a trial with any has such a day. The chance and the signs follow from the bees, stores and flow that the day reports, from whether the honey ran out, and from the upset of recent cuts. A cut never lessens that upset. A colony counts on a good flow lasting, so one with empty combs may show no sign.
 - **Less honey doesn't make a day safer, where there's room.** If two hives differ only in their honey and each lives a day, the one with less never reports a lower chance of departure. This covers a day on which neither has builders or sends a swarm, and the fuller one ends with an empty cell.
 
 ### Where "less honey is never safer" stops
@@ -108,7 +108,7 @@ Outside those limits it can be false, since honey takes up room, and a fuller hi
 - When queen cells appear, how long their warning and the wait for a new queen last, and how many bees a swarm takes.
 - The order in which advice picks combs, and the unsealed honey in a harvest.
 - How much a cut upsets the bees, how soon they settle, and just how the days' chances combine.
-- That a trial makes each of its visits, and is the same as living those days by hand. Its expected honey, swarms and lowest stores.
+- That a trial makes each of its visits, and is the same as living those days by hand. That the order of a plan doesn't matter. A trial's expected honey, swarms and lowest stores.
 - The Rust caller.
 
 Arithmetic and the ranges of inputs are checked at run time. That no call panics is tested at the ends of the ranges, and on drawn colonies that grow, swarm, starve and are harvested. Nothing here shows that real bees behave like the model.

@@ -5,8 +5,9 @@ import ./units { Count, Mg, Ppm, certain }
 
 // A reason why the colony might leave.
 pub type DepartureSign =
-  // The honey won't last through the colony's `reserve_days`. On a day when there isn't enough to
-  // feed everyone, the risk from hunger is at its greatest, with or without brood.
+  // The honey won't last through the colony's `reserve_days`, even if each of them brings today's
+  // surplus of nectar and there's room for it all. On a day when there isn't enough to feed
+  // everyone, the risk from hunger is at its greatest, with or without brood.
   | low_stores
   // Stores are low, and there are no eggs or larvae to hold the bees. This doubles the risk.
   | no_open_brood

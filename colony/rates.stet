@@ -50,7 +50,8 @@ pub data Rates {
   swarm_percent: SwarmPercent = 60,
   // The days between a new queen's emerging and her first eggs.
   mating_days: Days = 10,
-  // The daily chance that a colony with no honey leaves.
+  // The daily chance that a colony with no honey leaves, while it can still feed its brood and its
+  // adults. It's doubled for one that's starving, or has no eggs or larvae.
   hunger_leaving_ppm: Ppm = 20_000,
   // The daily chance that a colony leaves when all its comb has just been cut.
   disturbed_leaving_ppm: Ppm = 10_000,
