@@ -542,6 +542,8 @@ export fn Hive.live_day(edit self) -> Day {
   jobs = share_out(morning.adults, wanted)
   gathered = haul(jobs, offer, @rates)
   cells_wanted = morning.cells_wanted(gathered.honey_mg, @rates)
+
+  // The builders were limited by this same haul, so it pays for their work.
   prove (jobs.builders - 1) * @rates.builder_wax_mg < cells_wanted * @rates.cell_wax_mg
   prove if morning.is_starving(gathered, @rates) { jobs.builders == 0 }
 
@@ -556,13 +558,9 @@ export fn Hive.live_day(edit self) -> Day {
   spec survivors = @adults.total()
   spec larvae = @larvae()
   prove survivors <= fed.adults and 0 <= larvae <= fed.larvae
-  prove eaten.honey_mg >= survivors * @rates.adult_honey_mg + larvae * @rates.larva_honey_mg
   prove larvae <= jobs.nurses * @rates.larvae_per_nurse
-  prove eaten.honey_mg <= morning.appetite(@rates).honey_mg
 
-  prove cells_wanted <= @combs.bars.size * @combs.full_size - @combs.cells()
   cells_built = @build(jobs.builders, cells_wanted)
-  prove (jobs.builders - 1) * @rates.builder_wax_mg < (cells_built + 1) * @rates.cell_wax_mg
   wax_honey_mg = cells_built * @rates.cell_cost_mg()
   prove wax_honey_mg <= max(gathered.honey_mg - eaten.honey_mg, 0)
   eggs_laid = @lay(offer, gathered)

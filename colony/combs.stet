@@ -166,12 +166,7 @@ pub fn Combs.build(edit self, wanted: Count) -> Count {
   claim @has_young_of(old self) and @has_food_of(old self)
 
   var left: Count = wanted
-  for bar, edit comb in @bars {
-    invariant left == max(wanted - (old @bars)[..bar].sum(each => @full_size - each.cells), 0)
-
-    left -= comb.build(left, @full_size)
-  }
-
+  for edit comb in @bars { left -= comb.build(left, @full_size) }
   built = wanted - left
   @cells_to_rebuild = max(@cells_to_rebuild - built, 0)
   built

@@ -63,6 +63,7 @@ pub fn Census.limit_builders(self, wanted: Jobs, offer: Food, rates: Rates) -> J
 
   var enough: Count = 0, too_many: Count = wanted.builders + 1
   while too_many - enough > 1 {
+    // The search halves the gap between a number that can be kept at work and one that can't.
     invariant enough == 0
       or @keeps_builders_busy(share_out(@adults, Jobs { ..wanted, builders: enough }), offer, rates)
 
