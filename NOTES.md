@@ -1,16 +1,5 @@
 # Notes
 
-## Open questions
-**Should "less honey never makes it look safer" also hold where honey takes up room?** Today it doesn't, since a fuller hive builds, lays and swarms differently, and the risk is that of the colony that results. With one comb, 10,000 bees and slow foragers (`forager_honey_mg: 20`), 0.1 kg of honey gives no risk on a day with 0.2 kg of nectar, but 0.6 kg gives 0.18%, because foragers turn to building. Over a year such differences add up, so a trial that leaves 2 kg can show more risk than one that leaves none. Closing this would take a risk that ignores what the bees really gathered and reared, and would change the trials' figures. So it's left as it was built, and rule 7 says where it stops.
-
-**Should nectar that the bees can't store count toward their reserve?** Today it does. With the sample notes, 8,000 bees that move into a one-bar hive on day 80 have less than a day's honey from day 94 to day 159, and show no sign and no risk. Three quarters of them starve on days 171 to 173. Counting only what they store would warn sooner, but would make a fuller hive look riskier, against rule 7.
-
-**Should a starving colony give up pollen?** Today pollen gets up to a third of the foragers, however hungry the colony is. With `forager_honey_mg: 12`, 8,000 bees in a strong flow all eat if no pollen is on offer, and a fifth starve on the first day if plenty is. The alternative is to fetch the day's meal first, which would cost larvae their pollen.
-
-**Should one long note be able to join a plant's two seasons?** Today it does, as README.md says. Add a note that coffee flowers a little all year (`1,100,365,10,10`) to notes that peak on days 105 and 295, and coffee peaks on day 45 and is out of flower in the second rains. The alternative is to refuse such notes, or warn of them.
-
-**Should the caller find its harvest days in the notes?** Today they're fixed, and printed above the table. With the sample notes moved 40 days later, "end of flow" shows an 8% risk for leaving 5 kg, while the real end of the flow has 39%. Finding them needs a rule for where a flow ends.
-
 ## Rules that must always hold
 1. **No bee from nowhere.** Every adult was an egg, a larva and a pupa for the full time of each, or came with the starting colony.
 2. **One thing to a cell.** A cell holds young, pollen, honey or nothing, so a comb never holds more than it has cells for.
@@ -18,9 +7,12 @@
 4. **What I asked to leave is left.** Following the advice never takes the stores below the amount that I named.
 5. **No food from nowhere.** All honey and pollen was there at the start or came from flowers, and all that goes is accounted for.
 6. **Cut wax is paid for.** Rebuilding a comb costs the bees the honey that I was told it would.
-7. **No risk without a warning.** If the colony might leave today, I'm shown a sign, and less honey never makes it look safer. That compares one day's chance for two colonies that differ only in their honey. It stops where the honey's room changes the day (see the first open question), and doesn't compare two harvests, or the risks of two trials.
+7. **No risk without a warning.** If the colony might leave today, I'm shown a sign, and less honey never makes it look safer. That compares one day's chance for two colonies that differ only in their honey. It stops where the honey's room changes the day (README.md has an example), and doesn't compare two harvests, or the risks of two trials.
 8. **No flowers that nobody saw.** When notes are pooled, a plant is never in flower on a day that none of its notes covers.
 9. **Pooling adds no forage.** On no day does a plant offer more honey or pollen than the largest peak in its notes.
+10. **The recommendation is safe.** If I leave the recommended amount, or any larger one that was tried, my risk is within my limit in every future that I named.
+11. **The figures are lived.** Each figure in a recommendation is what I'd get by living those days and making those harvests.
+12. **A lean spell only takes away.** It never adds forage, and changes nothing before it begins.
 
 ## Other rules
 - No dice are rolled. The library follows the colony that stays, and works out the chance that it would have left. So two harvest plans differ only by the plans, and never by luck.
@@ -30,6 +22,7 @@
 - A cell holds 330 mg of honey or 230 mg of pollen.
 - The queen lays from the entrance backward, pollen goes beside the young, and honey goes at the back. Food that finds no cell is reported as wasted.
 - Nursing comes before other jobs. Any adult can do any job, whatever its age.
+- Pollen gets up to a third of the foragers, however hungry the colony is. With `forager_honey_mg: 12`, 8,000 bees in a strong flow all eat if no pollen is on offer, and a fifth starve on the first day if plenty is.
 - The queen lays no more than the colony could nurse, feed as larvae and keep as adults, so a colony with more honey comes through a dearth stronger.
 - Comb is built only when empty cells are short, and only from the day's spare nectar. So a comb that's cut in a dearth waits for the next flow. No more bees build than the rest can fetch nectar for. Any new comb counts toward replacing what was cut.
 - Adults eat first. A bee or larva that goes unfed dies that day, the oldest adults and the youngest larvae first. All the young die with the last adult.
@@ -40,5 +33,13 @@
 - A swarm takes `swarm_percent` of the adults of each age, rounded down, and 30 mg of honey for each. A colony for which that comes to no bees is too weak to swarm.
 - The chance of departure comes from low stores and from recent cuts. Pests, heat, rain and fire aren't modelled. A colony with no adults counts as gone for certain.
 - Stores are low when they wouldn't feed the colony for `reserve_days`, even if each of those days brought today's surplus of nectar. Having no eggs or larvae doubles the risk from that.
+- That surplus counts even if the bees have no room to store it. With the sample notes, 8,000 bees that move into a one-bar hive on day 80 have less than a day's honey from day 94 to day 159, and show no sign and no risk. Three quarters of them starve on days 171 to 173.
 - On a day when there isn't enough honey to feed every adult and larva, the chance from hunger is at its greatest: twice `hunger_leaving_ppm`, whatever the brood and the flow. The sign is `low_stores`.
+- A lean spell begins the next time its first day comes, today included, and runs through its last day, once. So one whose first day was yesterday is a year off. It may cross the new year, and lasts one day if its first and last days are equal.
+- On a spell's days, the honey and the pollen on offer are each its percent of the calendar's total, rounded down to a milligram. The bees get no forewarning, and follow their usual rules.
+- A recommendation takes 1 to 12 harvest days, a limit on the risk, up to four spells, a step of at least 1 mg and a largest amount. It tries 0, one step, two steps and so on, not beyond the largest, and refuses more than 101 amounts. Asking changes nothing in the hive.
+- Each amount is tried in the ordinary future, and in each spell by itself. Each harvest day is visited once, the next time it comes, today included, and the advised combs are cut. The days' order and repeats don't matter, though repeats count toward the 12. The colony is followed for 365 days from the morning of the last visit, and risk counts from today.
+- An amount is safe if its risk is at or under the limit in every future. The least amount that's safe along with every larger one tried is recommended. If there's none, that's an answer and no error.
+- With `--harvest`, the caller prints the first year as usual, and then a recommendation in place of its table of plans, trying whole kilograms from 0 to 48. It rounds risks up, so that none over the limit looks within it.
+- A bad option, a second `--harvest` or `--risk`, or another option without `--harvest` gives a message, no output and exit code 2.
 - Inputs have ranges, far beyond any real hive's, that bound the memory, time and arithmetic: up to 200 bars, 100,000 cells to a comb, a million starting adults, 365 days to a stage, and 36,500 days to a trial. A call with a number outside its range is refused.

@@ -18,7 +18,7 @@ The first line writes the crate `stet_hive`. The second runs a small caller, whi
 
 "Expect" allows for the chance that the colony has gone before a harvest. "Wax costs" is the honey that the bees will eat to replace the cut comb.
 
-The caller's days are fixed, and suit the sample notes: its swarm moves in on 1 March, and it prints the days of each harvest above the table. If your flows come at other times, change `TIMINGS` in hosts/rust/src/main.rs, or "end of flow" won't be the end of yours.
+The caller's days are fixed, and suit the sample notes: its swarm moves in on 1 March, and it prints the days of each harvest above the table. If your flows come at other times, change `TIMINGS` in hosts/rust/src/main.rs, or "end of flow" won't be the end of yours. With the sample notes moved 40 days later, it shows an 8% risk for leaving 5 kg, while the real end of the flow has 39%.
 
 ## How notes are pooled
 
@@ -29,7 +29,7 @@ Each line of the notes is `keeper,plant,first,peak,last,honey,pollen`, as in hos
 - The notes of each flowering are averaged by themselves: the peak day, the days before it and after it, the honey and the pollen, each rounded down to a day or a milligram.
 - Peaks are averaged along the stretch of days that those notes cover, and never across a gap in it. Where they cover the whole year, each peak is reached the short way round from the first note's.
 
-These rules have limits. Any other difference in spelling makes another plant, so the forage of "Black-jack" and "Blackjack" adds up. Quotation marks count as spelling, so save the notes without them. Notes on one season that share no day count as two flowerings, and a long note that shares a day with both seasons makes them one.
+These rules have limits. Any other difference in spelling makes another plant, so the forage of "Black-jack" and "Blackjack" adds up. Quotation marks count as spelling, so save the notes without them. Notes on one season that share no day count as two flowerings, and a long note that shares a day with both seasons makes them one. Add a note that coffee flowers a little all year (`1,100,365,10,10`) to notes that peak on days 105 and 295, and coffee peaks on day 45 and is out of flower in the second rains.
 
 ## Call it
 
@@ -96,7 +96,7 @@ For every calendar, hive size and set of rates, and every call that returns:
 
 ### Where "less honey is never safer" stops
 
-Outside those limits it can be false, since honey takes up room, and a fuller hive builds, lays and swarms differently. NOTES.md has an example, as an open question.
+Outside those limits it can be false, since honey takes up room, and a fuller hive builds, lays and swarms differently. With one comb, 10,000 bees and slow foragers (`forager_honey_mg: 20`), 0.1 kg of honey gives no risk on a day with 0.2 kg of nectar, but 0.6 kg gives 0.18%, because foragers turn to building.
 
 **It doesn't hold of a trial's risk.** Leaving less also cuts more comb, and the colony grows differently from then on. One of the tests' colonies has a 75% chance of leaving in a year if 2 kg is left, and 77% if 4 kg is. The gap can be wide: on other days it has 26% for 10 kg, and 58% for 11 kg. Combs are cut whole, so up to a comb more is left than you asked, and there the plan for 10 kg happens to leave more. So try several amounts, and go by the trend. Each visit's `left` says what really stayed.
 

@@ -123,7 +123,7 @@ test "a better flow doesn't starve a colony by sending its foragers off to build
   expect (day.cells_built > 0) == (day.jobs.builders > 0)
 }
 
-// This is where the rule stops, which is an open question in NOTES.md.
+// This is where the rule stops, and README.md gives these figures.
 test "more honey can raise a day's risk, by sending foragers off to build" {
   slow = Rates { forager_honey_mg: 20 }
   (roomy, full) = (first_day(200_000, 100_000, 1, slow), first_day(200_000, 600_000, 1, slow))
