@@ -13,6 +13,7 @@ import ./colony/harvest { Harvest, WaxCost, choose_bars, cut_bars, wax_cost }
 import ./colony/jobs { Jobs, share_out }
 import ./colony/needs { Census, eggs_due, haul, less_honey_never_means_more_eggs }
 import ./colony/rates { Rates }
+import ./colony/spell { LeanSpell }
 import ./colony/swarming { Conditions, Swarm, Swarming, honey_per_swarming_bee_mg }
 import ./colony/units { Count, DayOfYear, Food, Mg, Ppm, certain, day_after }
 

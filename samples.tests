@@ -3,6 +3,7 @@
 import random { Rng }
 import ./colony/calendar { Bloom, Calendar }
 import ./colony/rates { Rates }
+import ./colony/spell { LeanSpell }
 import ./colony/units { Food }
 import ./hive { Day, Hive, HiveSize, Start }
 
@@ -36,6 +37,29 @@ pub fn new_colony(size: HiveSize = HiveSize {}) -> Hive {
 pub fn colony_in_dearth(honey_mg: Int, rates: Rates = Rates {}) -> Hive {
   start = Start { day: 1, adults: 10_000, combs: 10, stores: Food { honey_mg } }
   Hive.new(Calendar.new([]), HiveSize {}, rates, start)
+}
+
+// The Rust caller's colony on day 60, a year after it moved in. These are its pooled sample notes.
+pub fn callers_colony() -> Hive {
+  calendar = Calendar.new([
+    bloom("Albizia", (54, 82, 111), 425, 140),
+    bloom("Banana", (1, 120, 365), 40, 25),
+    bloom("Black-jack", (180, 300, 179), 35, 35),
+    bloom("Calliandra", (233, 278, 328), 475, 130),
+    bloom("Coffee", (77, 107, 133), 650, 120),
+    bloom("Coffee", (265, 295, 320), 550, 120),
+    bloom("Eucalyptus", (102, 137, 172), 700, 100),
+    bloom("Maize", (115, 135, 160), 0, 250),
+    bloom("Maize", (285, 305, 330), 0, 220),
+    bloom("Vernonia", (298, 327, 365), 425, 100),
+  ])
+  var colony = Hive.new(calendar, HiveSize {}, Rates {}, Start { day: 60, adults: 8000 })
+  _ = live(edit colony, 365)
+  colony
+}
+
+pub fn lean_spell(first_day: Int, last_day: Int, percent: Int) -> LeanSpell {
+  LeanSpell { first_day, last_day, percent }
 }
 
 pub fn live(edit hive: Hive, days: Int) -> List<Day> {

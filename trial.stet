@@ -38,25 +38,25 @@ export fn Hive.duplicate(self) -> Hive {
 // Says what would happen over the coming days if these visits were made. They may be in any order.
 // This hive isn't changed, so that one plan after another can be tried on it.
 export fn Hive.try_plan(self, plan: [Visit], day_count: TrialDays) -> Trial {
-  // **What I asked to leave is left.**
-  claim every made in result.visits { made.respects_reserve() and plan.has(made.visit) }
+  claim @accounts_for(result, plan, day_count)
 
-  // **No food from nowhere.**
-  claim result.days.size == day_count
-  claim result.days[day_count - 1].stores.honey_mg
-    == @combs.honey() + result.days.sum(day => day.honey_gained()) - result.harvested_mg
-  claim result.expected_mg <= result.harvested_mg
+  @run_trial(plan, day_count, none)
+}
 
-  // **Cut wax is paid for.**
-  claim result.rebuilding.is_priced_by(@rates)
-  claim result.rebuilding.cells == result.visits.sum(made => made.harvest.rebuilding.cells)
+// Does the same as `try_plan`, in a future with one lean spell. The bees get no forewarning of it.
+export fn Hive.try_plan_in_spell(
+  self,
+  plan: [Visit],
+  day_count: TrialDays,
+  spell: LeanSpell,
+) -> Trial {
+  claim @accounts_for(result, plan, day_count)
 
-  // **No risk without a warning,** and no day's risk is left out.
-  claim if result.gone_ppm > 0 {
-    any day in result.days { not day.departure.signs.is_empty() }
-  }
+  @run_trial(plan, day_count, spell)
+}
 
-  claim every day in result.days { day.departure.chance_ppm <= result.gone_ppm }
+fn Hive.run_trial(self, plan: [Visit], day_count: TrialDays, spell: LeanSpell?) -> Trial {
+  claim @accounts_for(result, plan, day_count)
 
   // Of two visits on one day, the one that leaves less is made first.
   in_order = plan.sorted_by(visit => visit.leave_mg)
@@ -70,6 +70,11 @@ export fn Hive.try_plan(self, plan: [Visit], day_count: TrialDays) -> Trial {
         - visits.sum(made => made.harvest.taken.honey_mg)
     invariant days.is_empty() or days[days.size - 1].stores.honey_mg == hive.combs.honey()
     invariant expected_mg <= visits.sum(made => made.harvest.taken.honey_mg)
+
+    if spell is some(lean) {
+      if lived == lean.begins_after(@today) { hive.calendar = @calendar.scaled_to(lean.percent) }
+      if lived == lean.ends_after(@today) { hive.calendar = @calendar }
+    }
 
     for visit in in_order {
       if visit.day != hive.today { continue }
@@ -93,6 +98,23 @@ export fn Hive.try_plan(self, plan: [Visit], day_count: TrialDays) -> Trial {
     days,
     visits,
   }
+}
+
+// Whether a trial of this hive keeps the rules that hold in any future.
+spec fn Hive.accounts_for(self, trial: Trial, plan: [Visit], day_count: TrialDays) -> Bool {
+  // **What I asked to leave is left.**
+  (every made in trial.visits { made.respects_reserve() and plan.has(made.visit) })
+    // **No food from nowhere.**
+    and trial.days.size == day_count
+    and trial.days[day_count - 1].stores.honey_mg
+      == @combs.honey() + trial.days.sum(day => day.honey_gained()) - trial.harvested_mg
+    and trial.expected_mg <= trial.harvested_mg
+    // **Cut wax is paid for.**
+    and trial.rebuilding.is_priced_by(@rates)
+    and trial.rebuilding.cells == trial.visits.sum(made => made.harvest.rebuilding.cells)
+    // **No risk without a warning,** and no day's risk is left out.
+    and (trial.gone_ppm == 0 or any day in trial.days { not day.departure.signs.is_empty() })
+    and every day in trial.days { day.departure.chance_ppm <= trial.gone_ppm }
 }
 
 spec fn Visited.respects_reserve(self) -> Bool {

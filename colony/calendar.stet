@@ -1,5 +1,6 @@
 // Turns flowering times into the food that's on offer on each day of the year.
 
+import ./rates { Percent }
 import ./units { DayOfYear, Food, Mg, days_in_year }
 
 // What a plant offers one colony in a day, in milligrams. The limit is a tonne.
@@ -72,6 +73,17 @@ export fn Calendar.offer_on(self, day: DayOfYear) -> Food {
   claim is_within_peaks(result, @blooms, day)
 
   @offers[day - 1]
+}
+
+// Returns this calendar with only a share of each day's total on offer.
+pub fn Calendar.scaled_to(self, percent: Percent) -> Calendar {
+  Calendar {
+    blooms: @blooms,
+    offers: @offers.map(offer => Food {
+      honey_mg: offer.honey_mg * percent / 100,
+      pollen_mg: offer.pollen_mg * percent / 100,
+    }),
+  }
 }
 
 // Names each plant that's in flower on this day, once.

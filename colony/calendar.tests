@@ -44,3 +44,9 @@ test "a bloom offers its whole yield on the peak day, and never more" (any_bloom
   expect calendar.offer_on(any_bloom.peak_day).honey_mg == any_bloom.honey_mg
   expect calendar.offers.all(offer => offer.honey_mg <= any_bloom.honey_mg)
 }
+
+test "a share is taken of the day's total, and rounded down" {
+  small = Bloom { ..bloom(10, 10, 10), honey_mg: 3, pollen_mg: 1 }
+  calendar = Calendar.new([small, small, small]).scaled_to(50)
+  expect calendar.offer_on(10) == Food { honey_mg: 4, pollen_mg: 1 }
+}

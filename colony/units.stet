@@ -28,3 +28,6 @@ pub const days_in_year = 365
 pub type DayOfYear = Int where 1 <= it <= days_in_year
 
 pub fn day_after(day: DayOfYear) -> DayOfYear { day % days_in_year + 1 }
+
+// The days from one day of the year to the next time that another comes, or 0 if they're the same.
+pub fn days_until(from: DayOfYear, to: DayOfYear) -> Count { (to - from).floor_mod(days_in_year) }
