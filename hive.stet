@@ -1,6 +1,6 @@
 // Raises a bee colony in a top-bar hive, a day at a time, for a program in Rust.
 
-part risk, trial
+part recommendation, risk, trial
 
 import ./colony/adults { Adults }
 import ./colony/calendar { Calendar }
@@ -15,7 +15,9 @@ import ./colony/needs { Census, eggs_due, haul, less_honey_never_means_more_eggs
 import ./colony/rates { Rates }
 import ./colony/spell { LeanSpell }
 import ./colony/swarming { Conditions, Swarm, Swarming, honey_per_swarming_bee_mg }
-import ./colony/units { Count, DayOfYear, Food, Mg, Ppm, certain, day_after }
+import ./colony/units {
+  Count, DayOfYear, Food, Mg, Ppm, certain, day_after, days_in_year, days_until,
+}
 
 pub type Bars = Int where 1 <= it <= 200
 pub type Cells = Int where 1 <= it <= 100_000

@@ -40,7 +40,7 @@ export fn Hive.duplicate(self) -> Hive {
 export fn Hive.try_plan(self, plan: [Visit], day_count: TrialDays) -> Trial {
   claim @accounts_for(result, plan, day_count)
 
-  @run_trial(plan, day_count, none)
+  @run_trial(plan, :yearly, day_count, none)
 }
 
 // Does the same as `try_plan`, in a future with one lean spell. The bees get no forewarning of it.
@@ -52,10 +52,19 @@ export fn Hive.try_plan_in_spell(
 ) -> Trial {
   claim @accounts_for(result, plan, day_count)
 
-  @run_trial(plan, day_count, spell)
+  @run_trial(plan, :yearly, day_count, spell)
 }
 
-fn Hive.run_trial(self, plan: [Visit], day_count: TrialDays, spell: LeanSpell?) -> Trial {
+// Whether a visit is made each time that its day comes, or only the first time.
+type Visiting = yearly | once
+
+fn Hive.run_trial(
+  self,
+  plan: [Visit],
+  visiting: Visiting,
+  day_count: TrialDays,
+  spell: LeanSpell?,
+) -> Trial {
   claim @accounts_for(result, plan, day_count)
 
   // Of two visits on one day, the one that leaves less is made first.
@@ -77,7 +86,7 @@ fn Hive.run_trial(self, plan: [Visit], day_count: TrialDays, spell: LeanSpell?) 
     }
 
     for visit in in_order {
-      if visit.day != hive.today { continue }
+      if visit.day != hive.today or (visiting == :once and lived >= days_in_year) { continue }
 
       cut = hive.harvest_leaving(visit.leave_mg)
       there_ppm = if hive.adults.count() == 0 { 0 } else { certain - hive.gone_ppm }
