@@ -1,5 +1,5 @@
 //! Calls the built library as any Rust program would.
-use stet_hive::{stet, BadCut, Bloom, Calendar, Hive, HiveSize, Rates, Start, Visit};
+use stet_hive::{stet, BadCut, Bloom, Calendar, Hive, HiveSize, LeanSpell, Question, Rates, Start, Visit};
 
 fn coffee() -> Bloom {
     Bloom {
@@ -83,8 +83,81 @@ fn several_threads_can_try_plans_on_one_hive() {
     });
 }
 
-/// Tries the largest hive and the hungriest, busiest bees, with a visit on every day of the year.
-fn try_largest(stage_days: i64, day_count: i64) {
+const KG: i64 = 1_000_000;
+const SPELL: LeanSpell = LeanSpell { first_day: 346, last_day: 110, percent: 25 };
+
+fn question() -> Question {
+    Question {
+        harvest_days: vec![165, 345],
+        limit_ppm: 100_000,
+        spells: vec![],
+        step_mg: KG,
+        largest_mg: 30 * KG,
+    }
+}
+
+#[test]
+fn a_question_outside_its_ranges_is_refused() {
+    let hive = hive_in_flow();
+    for bad in [
+        Question { harvest_days: vec![], ..question() },
+        Question { harvest_days: (1..=13).collect(), ..question() },
+        Question { harvest_days: vec![165; 13], ..question() },
+        Question { harvest_days: vec![0], ..question() },
+        Question { harvest_days: vec![366], ..question() },
+        Question { spells: vec![SPELL; 5], ..question() },
+        Question { limit_ppm: -1, ..question() },
+        Question { limit_ppm: 1_000_001, ..question() },
+        Question { step_mg: 0, ..question() },
+        Question { step_mg: -1, largest_mg: i64::MIN, ..question() },
+        Question { largest_mg: -1, ..question() },
+        Question { largest_mg: 101 * KG, ..question() },
+        Question { step_mg: 1, largest_mg: i64::MAX, ..question() },
+    ] {
+        assert_eq!(hive.recommend(&bad).unwrap_err().kind, stet::ErrorKind::InvalidArgument, "{bad:?}");
+    }
+}
+
+#[test]
+fn a_spell_outside_its_ranges_is_refused() {
+    let hive = hive_in_flow();
+    for bad in [
+        LeanSpell { percent: -1, ..SPELL },
+        LeanSpell { percent: 101, ..SPELL },
+        LeanSpell { first_day: 0, ..SPELL },
+        LeanSpell { last_day: 366, ..SPELL },
+    ] {
+        assert_eq!(hive.try_plan_in_spell(&[], 1, &bad).unwrap_err().kind, stet::ErrorKind::InvalidArgument);
+        let question = Question { spells: vec![bad], ..question() };
+        assert_eq!(hive.recommend(&question).unwrap_err().kind, stet::ErrorKind::InvalidArgument);
+    }
+}
+
+#[test]
+fn from_one_to_101_amounts_may_be_tried() {
+    let hive = hive_in_flow();
+    let tried = |largest_mg| hive.recommend(&Question { largest_mg, ..question() }).unwrap().amounts.len();
+    assert_eq!([0, 100 * KG, 101 * KG - 1].map(tried), [1, 101, 101]);
+}
+
+#[test]
+fn several_threads_can_ask_at_once_and_the_hive_is_not_changed() {
+    let hive = &hive_in_flow();
+    let ask = |percent| {
+        let spells = vec![LeanSpell { first_day: 90, percent, ..SPELL }];
+        hive.recommend(&Question { spells, step_mg: 10 * KG, ..question() }).unwrap()
+    };
+    std::thread::scope(|scope| {
+        let threads = [0, 25, 50, 100].map(|percent| (percent, scope.spawn(move || ask(percent))));
+        for (percent, thread) in threads {
+            assert_eq!(thread.join().unwrap(), ask(percent));
+        }
+    });
+    assert_eq!(hive.try_plan(&[], 365).unwrap(), hive_in_flow().try_plan(&[], 365).unwrap());
+}
+
+/// Returns the largest hive, with the hungriest, busiest bees.
+fn largest_hive(stage_days: i64) -> Hive {
     let bloom = Bloom { last_day: 365, honey_mg: 1_000_000_000, pollen_mg: 1_000_000_000, ..coffee() };
     let calendar = Calendar::new(&vec![bloom; 1000]).unwrap();
     let rates = Rates {
@@ -103,9 +176,12 @@ fn try_largest(stage_days: i64, day_count: i64) {
         ..Rates::with_defaults()
     };
     let size = HiveSize { bars: 200, cells_per_comb: 100_000 };
-    let hive =
-        Hive::new(&calendar, &size, &rates, &Start { combs: 200, ..Start::with_defaults(1, 1_000_000) })
-            .unwrap();
+    Hive::new(&calendar, &size, &rates, &Start { combs: 200, ..Start::with_defaults(1, 1_000_000) }).unwrap()
+}
+
+/// Tries the largest hive with a visit on every day of the year.
+fn try_largest(stage_days: i64, day_count: i64) {
+    let hive = largest_hive(stage_days);
     let plan: Vec<Visit> = (1..=365).map(|day| Visit { day, leave_mg: 1_000_000_000 }).collect();
     let trial = hive.try_plan(&plan, day_count).unwrap();
     assert_eq!(trial.days.len() as i64, day_count);
@@ -120,4 +196,18 @@ fn the_largest_hive_runs_for_the_longest_trial() {
 #[test]
 fn the_largest_hive_raises_the_slowest_young() {
     try_largest(365, 1200);
+}
+
+#[test]
+fn the_largest_hive_answers_the_largest_question() {
+    let question = Question {
+        harvest_days: (1..=12).map(|month| month * 30 + 5).collect(),
+        spells: [0, 25, 50, 99].map(|percent| LeanSpell { percent, ..SPELL }).into(),
+        step_mg: 60 * KG,
+        largest_mg: 6000 * KG,
+        ..question()
+    };
+    let answer = largest_hive(5).recommend(&question).unwrap();
+    assert_eq!((answer.amounts.len(), answer.unharvested_ppm.len(), answer.day_count), (101, 5, 729));
+    assert!(answer.amounts[0].outcomes[0].harvested_mg > 0);
 }
