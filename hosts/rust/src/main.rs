@@ -1,23 +1,37 @@
-//! Raises a colony on pooled flowering notes, and compares ways of harvesting it.
+//! Raises a colony on pooled flowering notes, and compares ways of harvesting it or says how much
+//! honey to leave.
 mod notes;
+mod options;
 
 use std::{env, error::Error, fs, process::ExitCode};
-use stet_hive::{Calendar, CombView, Day, Hive, HiveSize, Rates, Start, Swarming, Visit};
+use stet_hive::{
+    Calendar, CombView, Day, Hive, HiveSize, Question, Rates, Recommendation, Start, Swarming, Visit, Visited,
+};
 
 type Outcome<T> = Result<T, Box<dyn Error>>;
 
+const USAGE: &str =
+    "usage: apiary NOTES.csv [--harvest DAY,DAY... [--risk PERCENT] [--lean FIRST-LAST:PERCENT]...]";
 const MG_PER_KG: i64 = 1_000_000;
+const PPM_PER_PERCENT: i64 = 10_000;
 const MARCH_1: i64 = 60;
 const TIMINGS: [(&str, [i64; 2]); 3] =
     [("mid-flow", [115, 290]), ("end of flow", [165, 345]), ("dry season", [205, 20])];
 
 fn main() -> ExitCode {
-    let arguments: Vec<String> = env::args().skip(1).collect();
-    let [path] = &arguments[..] else {
-        eprintln!("usage: apiary NOTES.csv");
+    let arguments: Vec<String> = env::args_os().skip(1).map(|word| word.to_string_lossy().into()).collect();
+    let [path, options @ ..] = &arguments[..] else {
+        eprintln!("{USAGE}");
         return ExitCode::from(2);
     };
-    match run(path) {
+    let question = match options::question(options) {
+        Ok(question) => question,
+        Err(why) => {
+            eprintln!("{why}\n{USAGE}");
+            return ExitCode::from(2);
+        }
+    };
+    match run(path, question) {
         Ok(()) => ExitCode::SUCCESS,
         Err(why) => {
             eprintln!("{path}: {why}");
@@ -26,12 +40,15 @@ fn main() -> ExitCode {
     }
 }
 
-fn run(path: &str) -> Outcome<()> {
+fn run(path: &str, question: Option<Question>) -> Outcome<()> {
     let calendar = Calendar::new(&notes::pool(&fs::read_to_string(path)?)?)?;
     let start = Start::with_defaults(MARCH_1, 8000);
     let mut hive = Hive::new(&calendar, &HiveSize::with_defaults(), &Rates::with_defaults(), &start)?;
     show_first_year(&mut hive, &calendar)?;
-    compare_plans(&hive)
+    match question {
+        Some(question) => recommend(&hive, &question),
+        None => compare_plans(&hive),
+    }
 }
 
 fn show_first_year(hive: &mut Hive, calendar: &Calendar) -> Outcome<()> {
@@ -81,6 +98,66 @@ fn compare_plans(hive: &Hive) -> Outcome<()> {
         }
     }
     Ok(())
+}
+
+fn recommend(hive: &Hive, question: &Question) -> Outcome<()> {
+    let answer = hive.recommend(question)?;
+    println!(
+        "\nHow much to leave, following the colony for {} days from day {}",
+        answer.day_count,
+        hive.today()?
+    );
+    show_amounts(question, &answer);
+    match answer.recommended {
+        Some(recommended) => {
+            show_visits(&recommended.visits);
+            println!("\nLeave {} kg.", recommended.leave_mg / MG_PER_KG);
+        }
+        None => println!("\nNo amount is safe enough."),
+    }
+    Ok(())
+}
+
+/// Prints a row for each amount, with a pair of columns for each future.
+fn show_amounts(question: &Question, answer: &Recommendation) {
+    let limit = question.limit_ppm / PPM_PER_PERCENT;
+    println!("(* is a risk over {limit}%. Risks are rounded up. Other amounts aren't vouched for)\n");
+    let spells = question
+        .spells
+        .iter()
+        .map(|spell| format!("{}-{} at {}%", spell.first_day, spell.last_day, spell.percent));
+    show_row("", ["ordinary".to_string()].into_iter().chain(spells));
+    show_row("leave kg", answer.unharvested_ppm.iter().map(|_| "risk  cut kg".to_string()));
+
+    let cell = |gone_ppm: i64, cut_mg: i64| {
+        let mark = if gone_ppm > question.limit_ppm { '*' } else { ' ' };
+        format!("{:.1}%{mark} {:6.1}", (gone_ppm as f64 / 1000.0).ceil() / 10.0, kg(cut_mg))
+    };
+    for amount in &answer.amounts {
+        let cells = amount.outcomes.iter().map(|outcome| cell(outcome.gone_ppm, outcome.harvested_mg));
+        show_row(&(amount.leave_mg / MG_PER_KG).to_string(), cells);
+    }
+    show_row("no harvest", answer.unharvested_ppm.iter().map(|&gone_ppm| cell(gone_ppm, 0)));
+}
+
+fn show_row(heading: &str, cells: impl Iterator<Item = String>) {
+    println!("{heading:>10}{}", cells.map(|cell| format!("{cell:>18}")).collect::<String>());
+}
+
+fn show_visits(visits: &[Visited]) {
+    println!("\nThe recommended harvests, in the ordinary future\n");
+    println!("day  cut kg  left kg  wax costs kg  bars cut");
+    for Visited { visit, harvest } in visits {
+        let bars: Vec<String> = harvest.bars.iter().map(i64::to_string).collect();
+        println!(
+            "{:3}  {:6.1}  {:7.1}  {:12.1}  {}",
+            visit.day,
+            kg(harvest.taken.honey_mg),
+            kg(harvest.left.honey_mg),
+            kg(harvest.rebuilding.honey_mg),
+            if bars.is_empty() { "none".into() } else { bars.join(" ") },
+        );
+    }
 }
 
 fn signs_of(day: &Day) -> Vec<String> {

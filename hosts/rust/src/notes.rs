@@ -46,7 +46,7 @@ fn parse(line: &str) -> Result<Bloom, String> {
     Ok(note)
 }
 
-fn day(field: &str) -> Result<i64, String> {
+pub fn day(field: &str) -> Result<i64, String> {
     field
         .parse()
         .ok()

@@ -95,3 +95,89 @@ fn mistakes_are_reported() {
     assert_eq!(output.status.code(), Some(1));
     assert!(String::from_utf8(output.stderr).unwrap().starts_with("Cargo.toml: line 1: expected"));
 }
+
+fn with_options(options: &str) -> Output {
+    apiary(&["notes.csv"].into_iter().chain(options.split_whitespace()).collect::<Vec<_>>())
+}
+
+fn answer(options: &str) -> String {
+    let output = with_options(options);
+    assert!(output.status.success() && output.stderr.is_empty());
+    String::from_utf8(output.stdout).unwrap()
+}
+
+#[test]
+fn the_last_line_says_how_much_to_leave() {
+    for (options, last_line) in [
+        ("--harvest 165,345", "Leave 14 kg."),
+        ("--lean 346-110:25 --harvest 165,345", "Leave 17 kg."),
+        ("--harvest 115,290 --lean 346-110:25", "Leave 6 kg."),
+        ("--harvest 165,345 --lean 233-365:0", "No amount is safe enough."),
+        ("--risk 100 --harvest 165,345 --lean 233-365:0", "Leave 0 kg."),
+    ] {
+        assert_eq!(answer(options).lines().last(), Some(last_line), "{options}");
+    }
+}
+
+#[test]
+fn the_recommendation_takes_the_place_of_the_table_of_plans() {
+    let (usual, asked) = (answer(""), answer("--harvest 165,345"));
+    let (first_year, _) = usual.split_once("Its second year").unwrap();
+    let rest = asked.strip_prefix(first_year).unwrap();
+    assert!(!rest.contains("end of flow"));
+    assert_eq!(row(rest, "165"), "31.7 14.2 10.1 23 22 21 20 19 18 17 16 15 14 13 12 11 10 9 8");
+}
+
+#[test]
+fn each_amount_is_shown_in_each_future() {
+    let text = answer("--harvest 165,345 --lean 346-110:25 --lean 233-365:50");
+    let (_, table) = text.split_once("How much to leave").unwrap();
+    assert_eq!(row(table, "ordinary"), "346-110 at 25% 233-365 at 50%");
+    assert_eq!(row(table, "17"), "5.9% 47.5 5.9% 47.5 3.8% 29.7");
+    assert!(row(table, "14").starts_with("6.1% 45.9 22.0%* 45.9 5.0% "));
+
+    let rows = table.lines().filter(|line| line.contains('%'));
+    let amounts: Vec<i64> = rows.filter_map(|row| row.split_whitespace().next()?.parse().ok()).collect();
+    assert_eq!(amounts, (0..=48).collect::<Vec<_>>());
+}
+
+#[test]
+fn the_risk_with_no_harvest_is_shown() {
+    assert_eq!(row(&answer("--harvest 165,345 --lean 233-365:0"), "no harvest"), "0.0% 0.0 100.0%* 0.0");
+}
+
+#[test]
+fn twelve_days_and_four_spells_are_accepted() {
+    let options = format!("--harvest 1,2,3,4,5,6,7,8,9,10,59,365{}", " --lean 1-365:100".repeat(4));
+    assert!(answer(&options).contains("for 729 days"));
+}
+
+#[test]
+fn a_bad_option_gives_a_message_and_no_output() {
+    for options in [
+        "--harvest 366",
+        "--harvest 0",
+        "--harvest",
+        "--harvest 165,",
+        "--harvest 165 345",
+        "--harvest 1,2,3,4,5,6,7,8,9,10,11,12,13",
+        "--harvest 165 --harvest 345",
+        "--harvest 165 --risk 101",
+        "--harvest 165 --risk -1",
+        "--harvest 165 --risk 2.5",
+        "--harvest 165 --risk 5 --risk 5",
+        "--harvest 165 --lean 233-365",
+        "--harvest 165 --lean 233:50",
+        "--harvest 165 --lean 0-365:50",
+        "--harvest 165 --lean 233-366:50",
+        "--harvest 165 --lean 233-365:101",
+        &format!("--harvest 165{}", " --lean 1-2:50".repeat(5)),
+        "--harvest 165 --step 2",
+        "--risk 10",
+        "--lean 346-110:25",
+    ] {
+        let output = with_options(options);
+        assert_eq!(output.status.code(), Some(2), "{options}");
+        assert!(output.stdout.is_empty() && !output.stderr.is_empty(), "{options}");
+    }
+}
