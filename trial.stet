@@ -73,6 +73,9 @@ fn Hive.run_trial(
   var days = List<Day>(), visits = List<Visited>(), expected_mg: Mg = 0
   for lived in 0..day_count {
     invariant days.size == lived
+    invariant every made in visits { made.respects_reserve() and plan.has(made.visit) }
+    invariant hive.gone_ppm == 0 or any day in days { not day.departure.signs.is_empty() }
+    invariant every day in days { day.departure.chance_ppm <= hive.gone_ppm }
     invariant hive.combs.honey()
       == @combs.honey()
         + days.sum(day => day.honey_gained())
@@ -86,6 +89,8 @@ fn Hive.run_trial(
     }
 
     for visit in in_order {
+      invariant every made in visits { made.respects_reserve() and plan.has(made.visit) }
+
       if visit.day != hive.today or (visiting == :once and lived >= days_in_year) { continue }
 
       cut = hive.harvest_leaving(visit.leave_mg)
