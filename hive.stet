@@ -1,6 +1,6 @@
 // Raises a bee colony in a top-bar hive, a day at a time, for a program in Rust.
 
-part recommendation, risk, trial
+part by_hand, recommendation, risk, trial
 
 import ./colony/adults { Adults }
 import ./colony/calendar { Calendar }

@@ -39,6 +39,7 @@ export fn Hive.duplicate(self) -> Hive {
 // This hive isn't changed, so that one plan after another can be tried on it.
 export fn Hive.try_plan(self, plan: [Visit], day_count: TrialDays) -> Trial {
   claim @accounts_for(result, plan, day_count)
+  claim result.agrees_with(@by_hand(least_first(plan), :yearly, day_count, none))
 
   @run_trial(plan, :yearly, day_count, none)
 }
@@ -51,6 +52,7 @@ export fn Hive.try_plan_in_spell(
   spell: LeanSpell,
 ) -> Trial {
   claim @accounts_for(result, plan, day_count)
+  claim result.agrees_with(@by_hand(least_first(plan), :yearly, day_count, spell))
 
   @run_trial(plan, :yearly, day_count, spell)
 }
@@ -66,13 +68,15 @@ fn Hive.run_trial(
   spell: LeanSpell?,
 ) -> Trial {
   claim @accounts_for(result, plan, day_count)
+  claim result.agrees_with(@by_hand(least_first(plan), visiting, day_count, spell))
 
-  // Of two visits on one day, the one that leaves less is made first.
-  in_order = plan.sorted_by(visit => visit.leave_mg)
+  in_order = least_first(plan)
   var hive = Hive { ..self, gone_ppm: 0 }
   var days = List<Day>(), visits = List<Visited>(), expected_mg: Mg = 0
   for lived in 0..day_count {
     invariant days.size == lived
+    invariant is_at(@by_hand(in_order, visiting, lived, spell), hive, days, visits)
+    invariant identical(@calendar_on(lived - 1, spell), hive.calendar)
     invariant every made in visits { made.respects_reserve() and plan.has(made.visit) }
     invariant hive.gone_ppm == 0 or any day in days { not day.departure.signs.is_empty() }
     invariant every day in days { day.departure.chance_ppm <= hive.gone_ppm }
@@ -88,7 +92,18 @@ fn Hive.run_trial(
       if lived == lean.ends_after(@today) { hive.calendar = @calendar }
     }
 
-    for visit in in_order {
+    prove identical(@calendar_on(lived, spell), hive.calendar)
+    spec dawn = ByHand { hive, days, visits }
+    for at, visit in in_order {
+      invariant hive.combs.honey() + visits.sum(made => made.harvest.taken.honey_mg)
+        == dawn.hive.combs.honey() + dawn.visits.sum(made => made.harvest.taken.honey_mg)
+      invariant is_at(
+        if visiting == :yearly or lived < 365 { dawn.visiting(in_order[..at]) } else { dawn },
+        hive,
+        days,
+        visits,
+      )
+      invariant identical(hive.calendar, dawn.hive.calendar)
       invariant every made in visits { made.respects_reserve() and plan.has(made.visit) }
 
       if visit.day != hive.today or (visiting == :once and lived >= days_in_year) { continue }
@@ -112,6 +127,13 @@ fn Hive.run_trial(
     days,
     visits,
   }
+}
+
+// Of two visits on one day, the one that leaves less is made first.
+fn least_first(plan: [Visit]) -> List<Visit> {
+  claim is_permutation(result, plan)
+
+  plan.sorted_by(visit => visit.leave_mg)
 }
 
 // Whether a trial of this hive keeps the rules that hold in any future.

@@ -77,12 +77,27 @@ export fn Calendar.offer_on(self, day: DayOfYear) -> Food {
 
 // Returns this calendar with only a share of each day's total on offer.
 pub fn Calendar.scaled_to(self, percent: Percent) -> Calendar {
+  claim result.offers_share_of(self, percent)
+
+  // **A lean spell only takes away.**
+  claim every day: DayOfYear {
+    result.offer_on(day).honey_mg <= @offer_on(day).honey_mg
+      and result.offer_on(day).pollen_mg <= @offer_on(day).pollen_mg
+  }
+
   Calendar {
     blooms: @blooms,
     offers: @offers.map(offer => Food {
       honey_mg: offer.honey_mg * percent / 100,
       pollen_mg: offer.pollen_mg * percent / 100,
     }),
+  }
+}
+
+pub spec fn Calendar.offers_share_of(self, whole: Calendar, percent: Int) -> Bool {
+  every at in 0..days_in_year {
+    @offers[at].honey_mg == whole.offers[at].honey_mg * percent / 100
+      and @offers[at].pollen_mg == whole.offers[at].pollen_mg * percent / 100
   }
 }
 

@@ -19,3 +19,11 @@ pub fn LeanSpell.begins_after(self, today: DayOfYear) -> Count { days_until(toda
 pub fn LeanSpell.ends_after(self, today: DayOfYear) -> Count {
   @begins_after(today) + days_until(@first_day, @last_day) + 1
 }
+
+// Whether the spell is on, this many days from today. It's kept apart from the code that it checks.
+pub spec fn LeanSpell.is_on(self, today: Int, days_ahead: Int) -> Bool {
+  first = if @first_day >= today { @first_day } else { @first_day + 365 }
+  last = first
+    + if @last_day >= @first_day { @last_day - @first_day } else { @last_day + 365 - @first_day }
+  first <= today + days_ahead <= last
+}
