@@ -55,13 +55,58 @@ pub data Recommendation {
 // Says how much honey to leave at these harvests, so that the chance of losing the colony is within
 // the limit in the ordinary future and in each lean spell. This hive isn't changed.
 export fn Hive.recommend(self, question: Question) -> Recommendation {
+  // **The recommendation is safe,** and so is every larger amount that was tried.
+  claim if result.recommended is some(advice) {
+    every amount in result.amounts {
+      if amount.leave_mg >= advice.leave_mg { amount.is_within(question.limit_ppm) }
+    }
+  }
+
+  // It's the least such amount, and there's none only if the largest is unsafe.
+  claim if result.recommended is some(advice) {
+    any at, amount in result.amounts {
+      amount.leave_mg == advice.leave_mg
+        and (at == 0 or not result.amounts[at - 1].is_within(question.limit_ppm))
+    }
+  } else {
+    not result.amounts[result.amounts.size - 1].is_within(question.limit_ppm)
+  }
+
+  claim result.amounts.size == question.largest_mg / question.step_mg + 1
+  claim every steps, amount in result.amounts {
+    amount.leave_mg == steps * question.step_mg
+      and amount.is_safe == amount.is_within(question.limit_ppm)
+  }
+
+  // **The figures are lived,** in every future that was named.
+  claim question.is_followed_for(result.day_count, @today)
+  claim every amount in result.amounts { @has_lived(amount, question, result.day_count) }
+  claim result.unharvested_ppm.size == question.spells.size + 1
+  claim every future, gone_ppm in result.unharvested_ppm {
+    @by_hand([], :once, result.day_count, question.spell_in(future))?.hive.gone_ppm == gone_ppm
+  }
+
+  claim if result.recommended is some(advice) {
+    @leaving_by_hand(advice.leave_mg, question, result.day_count, 0) is some(lived)
+      and identical(lived.visits, advice.visits)
+  }
+
   day_count = question.day_count(@today)
   futures = question.futures()
 
   var amounts = List<Amount>()
-  for steps in 0..=question.largest_mg / question.step_mg {
+  for steps in 0..question.largest_mg / question.step_mg + 1 {
+    invariant amounts.size == steps
+    invariant every at, amount in amounts {
+      amount.leave_mg == at * question.step_mg
+        and amount.is_safe == amount.is_within(question.limit_ppm)
+    }
+
+    invariant every amount in amounts { @has_lived(amount, question, day_count) }
+
     leave_mg = steps * question.step_mg
-    outcomes = futures.map(spell => @outcome(question.plan(leave_mg), day_count, spell))
+    plan = question.plan(leave_mg)
+    outcomes = futures.map(spell => @outcome(plan, day_count, spell))
     is_safe = outcomes.all(outcome => outcome.gone_ppm <= question.limit_ppm)
     amounts.push(Amount { leave_mg, outcomes, is_safe })
   }
@@ -91,17 +136,70 @@ fn Hive.outcome(self, plan: [Visit], day_count: TrialDays, spell: LeanSpell?) ->
 
 // The colony is followed for a year from the last visit, so that the dearth after it counts.
 fn Question.day_count(self, today: DayOfYear) -> TrialDays {
+  claim @is_followed_for(result, today)
+
   waits = @harvest_days.map(day => days_until(today, day))
   (waits.max() else panic("a question has a harvest day")) + days_in_year
 }
 
 // The ordinary future, which has no spell, and then each spell by itself.
 fn Question.futures(self) -> List<LeanSpell?> {
+  claim result.size == @spells.size + 1
+  claim every future, spell in result { spell == @spell_in(future) }
+
   var futures: List<LeanSpell?> = [none]
   for spell in @spells { futures.push(spell) }
   futures
 }
 
 fn Question.plan(self, leave_mg: Mg) -> List<Visit> {
+  // Each harvest day has one visit, which leaves this amount, and no other day has any.
+  claim every visit in result { visit.leave_mg == leave_mg and @harvest_days.has(visit.day) }
+  claim every day in @harvest_days {
+    any visit in result { visit.day == day }
+  }
+
+  claim every at, visit in result {
+    every earlier in 0..at { result[earlier].day != visit.day }
+  }
+
   Set.of(@harvest_days).keys().map(day => Visit { day, leave_mg })
 }
+
+spec fn Amount.is_within(self, limit_ppm: Int) -> Bool {
+  every outcome in @outcomes { outcome.gone_ppm <= limit_ppm }
+}
+
+spec fn Question.spell_in(self, future: Int) -> LeanSpell? { @spells.get(future - 1) }
+
+// Whether these days end 365 after the morning of the last visit.
+spec fn Question.is_followed_for(self, day_count: Int, today: Int) -> Bool {
+  (every day in @harvest_days { wait_for(day, today) + 365 <= day_count })
+    and any day in @harvest_days { wait_for(day, today) + 365 == day_count }
+}
+
+spec fn wait_for(day: Int, today: Int) -> Int {
+  if day >= today { day - today } else { day + 365 - today }
+}
+
+// Whether this amount has an outcome for each future, and it's what living that future gives.
+spec fn Hive.has_lived(self, amount: Amount, question: Question, day_count: Int) -> Bool {
+  amount.outcomes.size == question.spells.size + 1 and every future, outcome in amount.outcomes {
+    @leaving_by_hand(amount.leave_mg, question, day_count, future) is some(lived)
+      and outcome.gone_ppm == lived.hive.gone_ppm
+      and outcome.harvested_mg == lived.visits.sum(made => made.harvest.taken.honey_mg)
+  }
+}
+
+spec fn Hive.leaving_by_hand(
+  self,
+  leave_mg: Mg,
+  question: Question,
+  day_count: Int,
+  future: Int,
+) -> ByHand? {
+  @by_hand(try question.known_plan(leave_mg), :once, day_count, question.spell_in(future))
+}
+
+// To a proof, this is none if the calls don't return.
+fn Question.known_plan(self, leave_mg: Mg) -> List<Visit>? { least_first(@plan(leave_mg)) }
