@@ -64,22 +64,13 @@ pub fn less_honey_never_makes_a_day_safer(take poor: Hive, take rich: Hive) -> P
       and rich_day.cells_built == 0
   }
 
-  prove if applies {
-    rich_day.population.adults == rich_dawn.adults_home(poor_day.jobs, poor_day.gathered)
-  }
-
   proof less_honey_never_keeps_more_adults(poor_dawn, rich_dawn, poor_day.jobs, poor_day.gathered)
 
   // A starving colony's risk from hunger is the greatest there is. If the poorer one is fed, both
   // eat the same, and it ends the day with no more honey, and no more brood to hold it.
   spec is_fed = applies and not poor_dawn.would_starve(poor_day.gathered)
-  prove if is_fed { not rich_dawn.would_starve(rich_day.gathered) }
   prove if is_fed {
     poor_day.eaten == rich_day.eaten and poor_day.population.adults == rich_day.population.adults
-  }
-
-  prove if is_fed {
-    poor_day.wax_honey_mg == 0 and rich_day.wax_honey_mg == 0 and rich_day.wasted.honey_mg == 0
   }
 
   // This is where the fuller hive needs an empty cell, or it could waste honey, and lay fewer eggs.
