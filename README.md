@@ -1,6 +1,6 @@
 # A Hive Through Two Rainy Seasons
 
-A library for Rust programs that raises a bee colony in a top-bar hive, a day at a time, as the local plants flower. It shows how the timing and size of a harvest affect the colony's stores, its swarming, and the chance that it abandons the hive.
+A library for Rust programs that raises a bee colony in a top-bar hive, a day at a time, as the local plants flower. It shows how the timing and size of a harvest affect the colony's stores, its swarming, and the chance that it abandons the hive. It also recommends how much honey to leave, even if the rains fail.
 
 The default rates and the sample notes are plausible guesses, and not field data. Put in your own before you act on its numbers.
 
@@ -18,7 +18,38 @@ The first line writes the crate `stet_hive`. The second runs a small caller, whi
 
 "Expect" allows for the chance that the colony has gone before a harvest. "Wax costs" is the honey that the bees will eat to replace the cut comb.
 
-The caller's days are fixed, and suit the sample notes: its swarm moves in on 1 March, and it prints the days of each harvest above the table. If your flows come at other times, change `TIMINGS` in hosts/rust/src/main.rs, or "end of flow" won't be the end of yours. With the sample notes moved 40 days later, it shows an 8% risk for leaving 5 kg, while the real end of the flow has 39%.
+That table's days are fixed, and suit the sample notes: the swarm moves in on 1 March, and the days of each harvest are printed above the table. If your flows come at other times, its "end of flow" won't be the end of yours: with the sample notes moved 40 days later, it shows an 8% risk for leaving 5 kg, while the real end of the flow has 39%. So name your own days, with `--harvest`.
+
+## How much to leave
+
+    cargo run --manifest-path hosts/rust/Cargo.toml -- hosts/rust/notes.csv --harvest 165,345 --lean 346-110:25
+
+| Option | What it says |
+|-|-|
+| `--harvest 165,345` | 1 to 12 days of the year. Each is visited once, the next time it comes |
+| `--risk 10` | The greatest chance of losing the colony that you accept, as a whole percent. It's 10 by default |
+| `--lean 346-110:25` | A lean spell, in which days 346 to 110 offer 25% of their honey and pollen. Give up to four |
+
+In place of the table of plans, the caller tries leaving each whole kilogram from 0 to 48, in the ordinary future and in each spell by itself. It follows the colony until a year after the last visit. These are some of its lines, where `*` marks a risk over the limit:
+
+                        ordinary    346-110 at 25%
+      leave kg      risk  cut kg      risk  cut kg
+            12      7.8%    47.3     38.7%*   47.3
+            13     20.0%*   47.8     64.0%*   47.8
+            14      6.1%    45.9     22.0%*   45.9
+            16      5.5%    44.5     11.9%*   44.5
+            17      5.9%    47.5      5.9%    47.5
+    no harvest      0.0%     0.0      0.0%     0.0
+
+    day  cut kg  left kg  wax costs kg  bars cut
+    165    27.7     18.1           8.8  23 22 21 20 19 18 17 16 15 14 13 12 11 10
+    345    19.8     18.7           6.3  21 20 19 18 17 16 15 14 13 12
+
+    Leave 17 kg.
+
+It recommends the least amount that's safe in every future, along with every larger amount that it tried. Without the spell that's 14 kg, and not 12, because 13 kg is unsafe. If there's no such amount, it ends with `No amount is safe enough.`, and the "no harvest" row shows whether harvesting is to blame.
+
+**Amounts that weren't tried aren't vouched for,** whether they lie between two steps or beyond the largest. Nor are two spells in a row, or the same harvests made again the next year. A spell begins the next time its first day comes, so for one that's already under way, give today as its first day. The caller's today is day 60. A spell can also lower the risk, since the colony grows differently and may have less to cut.
 
 ## How notes are pooled
 
@@ -36,17 +67,19 @@ These rules have limits. Any other difference in spelling makes another plant, s
 Add `stet_hive = { path = "dist/rust" }` to your dependencies.
 
 ```rust
-use stet_hive::{Bloom, Calendar, Hive, HiveSize, Rates, Start, Visit};
+use stet_hive::{Bloom, Calendar, Hive, HiveSize, LeanSpell, Question, Rates, Start, Visit};
 
 fn main() -> Result<(), Box<dyn std::error::Error>> {
-    let calendar = Calendar::new(&[Bloom {
+    let coffee = Bloom {
         plant: "coffee".into(),
         first_day: 60,
         peak_day: 110,
         last_day: 170,
         honey_mg: 1_500_000,
         pollen_mg: 300_000,
-    }])?;
+    };
+    let weeds = Bloom { plant: "weeds".into(), first_day: 1, last_day: 365, honey_mg: 200_000, ..coffee };
+    let calendar = Calendar::new(&[coffee, weeds])?;
     let start = Start::with_defaults(70, 8000); // 8,000 bees move in on day 70.
     let mut hive = Hive::new(&calendar, &HiveSize::with_defaults(), &Rates::with_defaults(), &start)?;
 
@@ -59,11 +92,26 @@ fn main() -> Result<(), Box<dyn std::error::Error>> {
     let trial = hive.try_plan(&[Visit { day: 150, leave_mg: 15_000_000 }], 60)?;
     println!("{}% chance of losing the colony", trial.gone_ppm / 10_000);
 
+    // How much should we leave on day 150, for a 10% risk even if the rest of the flow fails?
+    let answer = hive.recommend(&Question {
+        harvest_days: vec![150],
+        limit_ppm: 100_000,
+        spells: vec![LeanSpell { first_day: 150, last_day: 170, percent: 0 }],
+        step_mg: 1_000_000,
+        largest_mg: 48_000_000,
+    })?;
+    match answer.recommended {
+        Some(advice) => println!("leave {} mg", advice.leave_mg),
+        None => println!("none is safe, and with no harvest the risks are {:?}", answer.unharvested_ppm),
+    }
+
     let cut = hive.harvest_leaving(15_000_000)?;
     println!("cut bars {:?}, which cost {} mg of honey to rebuild", cut.bars, cut.rebuilding.honey_mg);
     Ok(())
 }
 ```
+
+A recommendation lives up to 729 days for each amount and future. The largest takes about a second for the default hive, and about three minutes for 200 bars with every stage of the young at 365 days.
 
 Weights are in milligrams, chances in parts per million, and days of the year run from 1 to 365. Nectar is weighed as the honey that it will make. Bar 0 is by the entrance. `cargo doc` describes each field and its range.
 
@@ -74,6 +122,8 @@ Weights are in milligrams, chances in parts per million, and days of the year ru
 | `advise_harvest` | Recommends ripe combs that leave a given weight of honey, and prices their wax |
 | `harvest`, `harvest_leaving` | Cut the bars that you name, or those that it recommends |
 | `try_plan` | Runs a plan of yearly visits on a copy, and sums it up |
+| `try_plan_in_spell` | Does the same through one lean spell |
+| `recommend` | Tries up to 101 amounts in each future, and says how much to leave |
 | `duplicate` | Makes a copy, for any other experiment |
 
 The same inputs always give the same answers. The library follows a colony that stays, and works out the chance that it would have left. NOTES.md has the model's other rules.
@@ -93,12 +143,15 @@ For every calendar, hive size and set of rates, and every call that returns:
 - **No swarm without a warning.** A swarm leaves only on the day after queen cells were shown as due, and never on a day when young died. It has at least one bee, and takes 30 mg of honey for each, or all that there is.
 - **No risk without a warning.** A day with any chance of departure has a sign, and a trial with any has such a day. The chance and the signs follow from the bees, stores and flow that the day reports, from whether the honey ran out, and from the upset of recent cuts. A cut never lessens that upset. A colony counts on a good flow lasting, so one with empty combs may show no sign.
 - **Less honey doesn't make a day safer, where there's room.** If two hives differ only in their honey and each lives a day, the one with less never reports a lower chance of departure. This covers a day on which neither has builders or sends a swarm, and the fuller one ends with an empty cell.
+- **The figures are lived.** A trial's days, visits, honey cut and risk are what `harvest_leaving` and `live_day` give if you call them day by day, with each day's forage, and count the risk from today. So is each risk and weight in a recommendation, for each amount and future and for no harvest, and so are its visits. Those are for one visit on each harvest day, and end 365 days from the morning of the last.
+- **The recommendation is safe.** The amounts tried are every step from 0 up to the largest. The recommended one, and each larger one, has a risk within your limit in the ordinary future and in each spell. It's the least such amount, and there's none only if the last one tried is unsafe.
+- **A lean spell only takes away.** On its days, the offer is its percent of the calendar's, rounded down, and on any other it's the calendar's own. Each day before it begins has the same report as with no spell.
 
 ### Where "less honey is never safer" stops
 
 Outside those limits it can be false, since honey takes up room, and a fuller hive builds, lays and swarms differently. With one comb, 10,000 bees and slow foragers (`forager_honey_mg: 20`), 0.1 kg of honey gives no risk on a day with 0.2 kg of nectar, but 0.6 kg gives 0.18%, because foragers turn to building.
 
-**It doesn't hold of a trial's risk.** Leaving less also cuts more comb, and the colony grows differently from then on. One of the tests' colonies has a 75% chance of leaving in a year if 2 kg is left, and 77% if 4 kg is. The gap can be wide: on other days it has 26% for 10 kg, and 58% for 11 kg. Combs are cut whole, so up to a comb more is left than you asked, and there the plan for 10 kg happens to leave more. So try several amounts, and go by the trend. Each visit's `left` says what really stayed.
+**It doesn't hold of a trial's risk.** Leaving less also cuts more comb, and the colony grows differently from then on. One of the tests' colonies has a 75% chance of leaving in a year if 2 kg is left, and 77% if 4 kg is. The gap can be wide: on other days it has 26% for 10 kg, and 58% for 11 kg. Combs are cut whole, so up to a comb more is left than you asked, and there the plan for 10 kg happens to leave more. That's why `recommend` wants every larger amount to be safe too. Each visit's `left` says what really stayed.
 
 ## What's only tested
 
@@ -108,8 +161,8 @@ Outside those limits it can be false, since honey takes up room, and a fuller hi
 - When queen cells appear, how long their warning and the wait for a new queen last, and how many bees a swarm takes.
 - The order in which advice picks combs, and the unsealed honey in a harvest.
 - How much a cut upsets the bees, how soon they settle, and just how the days' chances combine.
-- That a trial makes each of its visits, and is the same as living those days by hand. That the order of a plan doesn't matter. A trial's expected honey, swarms and lowest stores.
-- The Rust caller.
+- That the order of a plan or of harvest days doesn't matter. A trial's expected honey, swarms and lowest stores.
+- The Rust caller, with its options and how it shows a recommendation.
 
 Arithmetic and the ranges of inputs are checked at run time. That no call panics is tested at the ends of the ranges, and on drawn colonies that grow, swarm, starve and are harvested. Nothing here shows that real bees behave like the model.
 
@@ -120,6 +173,8 @@ The caller's pooling is tested on thousands of drawn sets of notes: that it agre
 | Path | What it has |
 |-|-|
 | hive.stet, trial.stet | The hive, its day, and trials of plans |
+| recommendation.stet | How much to leave |
+| by_hand.stet | What the proofs mean by living a plan by hand, and the proofs about lean spells |
 | risk.stet | The proof that less honey doesn't make a day safer |
-| colony/ | The calendar, the combs, the adults, and the rules that they follow |
+| colony/ | The calendar, lean spells, the combs, the adults, and the rules that they follow |
 | hosts/rust/ | The caller and its tests, which test/hosts.sh builds and runs |
