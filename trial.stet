@@ -87,11 +87,13 @@ fn Hive.run_trial(
     invariant days.is_empty() or days[days.size - 1].stores.honey_mg == hive.combs.honey()
     invariant expected_mg <= visits.sum(made => made.harvest.taken.honey_mg)
 
+    // The bees only ever see today's offer, so a spell is just another calendar while it lasts.
     if spell is some(lean) {
       if lived == lean.begins_after(@today) { hive.calendar = @calendar.scaled_to(lean.percent) }
       if lived == lean.ends_after(@today) { hive.calendar = @calendar }
     }
 
+    // The day lived by hand has the same forage, and then the same visits, one by one.
     prove identical(@calendar_on(lived, spell), hive.calendar)
     spec dawn = ByHand { hive, days, visits }
     for at, visit in in_order {
