@@ -7,7 +7,35 @@ trap 'rm -rf "$fresh"' EXIT
 tar -c --exclude=.git --exclude=dist --exclude=target --exclude=tmp . | tar -x -C "$fresh"
 cd "$fresh"
 
-stet release hive.stet --lib rust -o dist/rust
-cargo run --manifest-path hosts/rust/Cargo.toml -- hosts/rust/notes.csv \
+fail() {
+  echo "README.md: $1" >&2
+  exit 1
+}
+
+# Outside the example program, an indented line is a command, or a line that the last one prints.
+sed -n '/^```rust$/,/^```$/d; s/^    //p' README.md > shown
+while IFS= read -r line; do
+  case $line in
+    "stet "* | "cargo "*) sh -c "$line" < /dev/null > printed || fail "this failed: $line" ;;
+    *) grep -qxF -e "$line" printed || fail "this wasn't printed: $line" ;;
+  esac
+done < shown
+
+cargo run --quiet --manifest-path hosts/rust/Cargo.toml -- hosts/rust/notes.csv \
   --harvest 165,345 --lean 346-110:25 > printed
-test "$(tail -n 1 printed)" = "Leave 17 kg."
+test "$(tail -n 1 printed)" = "Leave 17 kg." || fail "the caller doesn't end with 17 kg"
+
+# The example program gets a crate of its own, with the dependency that README.md gives.
+mkdir src
+sed -n '/^```rust$/,/^```$/{/^```/!p;}' README.md > src/main.rs
+cat > Cargo.toml << END
+[package]
+name = "example"
+version = "0.1.0"
+edition = "2021"
+
+[dependencies]
+$(grep -o 'stet_hive = {[^}]*}' README.md)
+END
+cargo run --quiet > printed || fail "the example program failed"
+cargo doc --quiet || fail "cargo doc failed"
