@@ -178,3 +178,4 @@ The caller's pooling is tested on thousands of drawn sets of notes: that it agre
 | risk.stet | The proof that less honey doesn't make a day safer |
 | colony/ | The calendar, lean spells, the combs, the adults, and the rules that they follow |
 | hosts/rust/ | The caller and its tests, which test/hosts.sh builds and runs |
+| test/readme.sh | Runs this page's commands and its example program in a fresh copy, beginning with the release |

@@ -1,4 +1,8 @@
 // Raises a bee colony in a top-bar hive, a day at a time, for a program in Rust.
+//
+// Each export that edits a hive only calls a private method, which has the work and the claims. The
+// library's own code calls that method too, because a release for Rust can't prove that code which
+// calls such an export gives the same answer each time.
 
 part by_hand, recommendation, risk, trial
 
@@ -336,6 +340,12 @@ export fn Hive.advise_harvest(self, leave_mg: Mg) -> Harvest {
 
 // Cuts the combs on these bars, ripe or not. If any bar is refused, nothing is cut.
 export fn Hive.harvest(edit self, bars: [Int]) -> Harvest fails BadCut {
+  claim same as Hive.cut
+
+  @cut(bars)
+}
+
+fn Hive.cut(edit self, bars: [Int]) -> Harvest fails BadCut {
   // **The young are never harvested.**
   claim succeeds == every bar in bars { (old @combs).can_cut(bar) }
   claim if fails { identical(self, old self) }
@@ -382,6 +392,12 @@ export fn Hive.harvest(edit self, bars: [Int]) -> Harvest fails BadCut {
 
 // Cuts the combs that `advise_harvest` recommends.
 export fn Hive.harvest_leaving(edit self, leave_mg: Mg) -> Harvest {
+  claim same as Hive.cut_leaving
+
+  @cut_leaving(leave_mg)
+}
+
+fn Hive.cut_leaving(edit self, leave_mg: Mg) -> Harvest {
   // **What I asked to leave is left.**
   claim result.left.honey_mg == @combs.honey() >= min(leave_mg, (old @combs).honey())
   claim @combs.honey() == (old @combs).honey() - result.taken.honey_mg
@@ -397,11 +413,17 @@ export fn Hive.harvest_leaving(edit self, leave_mg: Mg) -> Harvest {
   claim identical(self, Hive { ..old self, combs: @combs, upset_ppm: @upset_ppm })
   claim @upset_ppm >= old @upset_ppm
 
-  @harvest(@advise_harvest(leave_mg).bars) catch _ { panic("advised combs can always be cut") }
+  @cut(@advise_harvest(leave_mg).bars) catch _ { panic("advised combs can always be cut") }
 }
 
 // Takes the colony through today.
 export fn Hive.live_day(edit self) -> Day {
+  claim same as Hive.pass_day
+
+  @pass_day()
+}
+
+fn Hive.pass_day(edit self) -> Day {
   // **No bee from nowhere.** Only fully grown young become adults, and the young of each age were a
   // day younger yesterday, on the same comb.
   claim result.emerged == (old @combs).fully_grown()

@@ -110,13 +110,13 @@ fn Hive.run_trial(
 
       if visit.day != hive.today or (visiting == :once and lived >= days_in_year) { continue }
 
-      cut = hive.harvest_leaving(visit.leave_mg)
+      cut = hive.cut_leaving(visit.leave_mg)
       there_ppm = if hive.adults.count() == 0 { 0 } else { certain - hive.gone_ppm }
       expected_mg += cut.taken.honey_mg * there_ppm / certain
       visits.push(Visited { visit, harvest: cut })
     }
 
-    days.push(hive.live_day())
+    days.push(hive.pass_day())
   }
 
   Trial {
