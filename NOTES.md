@@ -13,6 +13,8 @@
 10. **The recommendation is safe.** If I leave the recommended amount, or any larger one that was tried, my risk is within my limit in every future that I named.
 11. **The figures are lived.** Each figure in a recommendation is what I'd get by living those days and making those harvests.
 12. **A lean spell only takes away.** It never adds forage, and changes nothing before it begins.
+13. **No death of old age without a warning.** If adults live two days or more, and old age alone empties the hive, then the day before showed "dwindling".
+14. **README.md can be followed.** From a fresh checkout, its commands work as they're shown.
 
 ## Other rules
 - No dice are rolled. The library follows the colony that stays, and works out the chance that it would have left. So two harvest plans differ only by the plans, and never by luck.

@@ -549,6 +549,11 @@ fn Hive.pass_day(edit self) -> Day {
     result.departure.chance_ppm == 0 and @gone_ppm == old @gone_ppm
   }
 
+  // **No death of old age without a warning.** These adults will all die of age tomorrow.
+  claim if @rates.adult_days >= 2 and @adults.oldest() == @adults.total() > 0 {
+    not result.departure.signs.is_empty()
+  }
+
   // The risk is that of the bees, the stores and the flow that the day reports, and none is left
   // out of the running total.
   claim result.departure.follows_from(result.prospects(starved, old @upset_ppm, @rates), @rates)
