@@ -37,6 +37,7 @@
 - Stores are low when they wouldn't feed the colony for `reserve_days`, even if each of those days brought today's surplus of nectar. Having no eggs or larvae doubles the risk from that.
 - That surplus counts even if the bees have no room to store it. With the sample notes, 8,000 bees that move into a one-bar hive on day 80 have less than a day's honey from day 94 to day 159, and show no sign and no risk. Three quarters of them starve on days 171 to 173.
 - On a day when there isn't enough honey to feed every adult and larva, the chance from hunger is at its greatest: twice `hunger_leaving_ppm`, whatever the brood and the flow. The sign is `low_stores`.
+- A day shows "dwindling" just when it ends with at least one adult, and every adult's age is at least half of `adult_days`. An adult's age is 0 on the day it emerges. The sign comes after the day's others, and adds nothing to the chance of departure. An empty hive shows only that it has no bees.
 - A lean spell begins the next time its first day comes, today included, and runs through its last day, once. So one whose first day was yesterday is a year off. It may cross the new year, and lasts one day if its first and last days are equal.
 - On a spell's days, the honey and the pollen on offer are each its percent of the calendar's total, rounded down to a milligram. The bees get no forewarning, and follow their usual rules.
 - A recommendation takes 1 to 12 harvest days, a limit on the risk, up to four spells, a step of at least 1 mg and a largest amount. It tries 0, one step, two steps and so on, not beyond the largest, and refuses more than 101 amounts. Asking changes nothing in the hive.

@@ -148,6 +148,7 @@ pub type Hive {
   gone_ppm: Ppm = 0,
 }
   claim @combs.growing_days == @rates.egg_days + @rates.larva_days + @rates.pupa_days
+  claim @adults.life_days() == @rates.adult_days
 
 // Whether each bee is counted once, in the stage that its age puts it in.
 spec fn Hive.has_population(self, counted: Population) -> Bool {
@@ -228,6 +229,9 @@ export fn Hive.new(calendar: Calendar, size: HiveSize, rates: Rates, start: Star
   claim if succeeds {
     result.combs.bars.size == size.bars and result.combs.full_size == size.cells_per_comb
   }
+
+  // **No death of old age without a warning,** so not on the first day.
+  claim if succeeds and rates.adult_days >= 2 { result.adults.oldest() < result.adults.total() }
 
   // A colony starts with no plans to swarm, and no risk behind it.
   claim if succeeds {
@@ -545,14 +549,17 @@ fn Hive.pass_day(edit self) -> Day {
 
   // **No risk without a warning.**
   claim result.gone_ppm == @gone_ppm >= old @gone_ppm
-  claim if result.departure.signs.is_empty() {
+  claim if not result.departure.warns_of_risk() {
     result.departure.chance_ppm == 0 and @gone_ppm == old @gone_ppm
   }
 
   // **No death of old age without a warning.** These adults will all die of age tomorrow.
   claim if @rates.adult_days >= 2 and @adults.oldest() == @adults.total() > 0 {
-    not result.departure.signs.is_empty()
+    result.departure.signs.has(:dwindling)
   }
+
+  claim result.departure.signs.has(:dwindling)
+    == (@adults.total() > 0 and @adults.have_all_lived_half(@rates.adult_days))
 
   // The risk is that of the bees, the stores and the flow that the day reports, and none is left
   // out of the running total.
@@ -648,10 +655,13 @@ fn Hive.census(self) -> Census {
 
 fn Hive.outlook(self, gathered: Food, is_starving: Bool) -> Outlook {
   claim result.has_open_brood == (@eggs() + @larvae() > 0)
+  claim result.is_aging == @adults.have_all_lived_half(@rates.adult_days)
+  claim if @rates.adult_days >= 2 and @adults.oldest() == @adults.total() { result.is_aging }
 
   evening = @census()
   Outlook {
     adults: evening.adults,
+    is_aging: @adults.are_aging(),
     has_open_brood: @combs.young_between(0, @rates.capping_age()) > 0,
     is_starving,
     honey_mg: evening.stores.honey_mg,

@@ -1,4 +1,3 @@
-import ./colony/spell { LeanSpell }
 import ./hive { Question, Recommendation }
 import ./samples { callers_colony, colony_in_dearth, lean_spell, live }
 

@@ -39,8 +39,8 @@ pub fn colony_in_dearth(honey_mg: Int, rates: Rates = Rates {}) -> Hive {
   Hive.new(Calendar.new([]), HiveSize {}, rates, start)
 }
 
-// The Rust caller's colony on day 60, a year after it moved in. These are its pooled sample notes.
-pub fn callers_colony() -> Hive {
+// The Rust caller's colony as it moves in, on day 60. These are its pooled sample notes.
+pub fn callers_swarm() -> Hive {
   calendar = Calendar.new([
     bloom("Albizia", (54, 82, 111), 425, 140),
     bloom("Banana", (1, 120, 365), 40, 25),
@@ -53,7 +53,12 @@ pub fn callers_colony() -> Hive {
     bloom("Maize", (285, 305, 330), 0, 220),
     bloom("Vernonia", (298, 327, 365), 425, 100),
   ])
-  var colony = Hive.new(calendar, HiveSize {}, Rates {}, Start { day: 60, adults: 8000 })
+  Hive.new(calendar, HiveSize {}, Rates {}, Start { day: 60, adults: 8000 })
+}
+
+// That colony a year later.
+pub fn callers_colony() -> Hive {
+  var colony = callers_swarm()
   _ = live(edit colony, 365)
   colony
 }

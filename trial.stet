@@ -78,7 +78,7 @@ fn Hive.run_trial(
     invariant is_at(@by_hand(in_order, visiting, lived, spell), hive, days, visits)
     invariant identical(@calendar_on(lived - 1, spell), hive.calendar)
     invariant every made in visits { made.respects_reserve() and plan.has(made.visit) }
-    invariant hive.gone_ppm == 0 or any day in days { not day.departure.signs.is_empty() }
+    invariant hive.gone_ppm == 0 or any day in days { day.departure.warns_of_risk() }
     invariant every day in days { day.departure.chance_ppm <= hive.gone_ppm }
     invariant hive.combs.honey()
       == @combs.honey()
@@ -151,7 +151,7 @@ spec fn Hive.accounts_for(self, trial: Trial, plan: [Visit], day_count: TrialDay
     and trial.rebuilding.is_priced_by(@rates)
     and trial.rebuilding.cells == trial.visits.sum(made => made.harvest.rebuilding.cells)
     // **No risk without a warning,** and no day's risk is left out.
-    and (trial.gone_ppm == 0 or any day in trial.days { not day.departure.signs.is_empty() })
+    and (trial.gone_ppm == 0 or any day in trial.days { day.departure.warns_of_risk() })
     and every day in trial.days { day.departure.chance_ppm <= trial.gone_ppm }
 }
 

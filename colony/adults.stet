@@ -4,16 +4,19 @@ import ./rates { Percent }
 import ./units { Count }
 
 pub type Adults { by_age: List<Count> } where by_age.size > 0
+  claim every method { @life_days() == (old self).life_days() }
 
 // The bees of a starting colony are spread evenly over the ages, with any odd ones among the
 // youngest.
 pub fn Adults.new(count: Count, life_days: Count) -> Adults {
   require life_days > 0
-  claim result.total() == count
+  claim result.total() == count and result.life_days() == life_days
+  claim if count > 0 and life_days >= 2 { result.oldest() < count }
 
   var by_age = List<Count>(), left: Count = count
   for age in 0..life_days {
     invariant by_age.size == age and by_age.sum() + left == count
+    invariant age == 0 or count == 0 or by_age[0] > 0
 
     of_this_age = left.ceil_div(life_days - age)
     by_age.push(of_this_age)
@@ -25,8 +28,23 @@ pub fn Adults.new(count: Count, life_days: Count) -> Adults {
 
 pub spec fn Adults.total(self) -> Int { @by_age.sum() }
 pub spec fn Adults.oldest(self) -> Int { @by_age.last() else 0 }
+pub spec fn Adults.life_days(self) -> Int { @by_age.size }
+
+// Whether each one's age is at least half of this life. It's kept apart from the code that it
+// checks.
+pub spec fn Adults.have_all_lived_half(self, life_days: Int) -> Bool {
+  every age, bees in @by_age { bees == 0 or 2 * age >= life_days }
+}
 
 pub fn Adults.count(self) -> Count { @by_age.sum() }
+
+// Whether no bee is in the first half of its life. Its age is 0 on the day that it emerges.
+pub fn Adults.are_aging(self) -> Bool {
+  claim result == @have_all_lived_half(@life_days())
+  claim if @life_days() >= 2 and @oldest() == @total() { result }
+
+  @by_age[..@by_age.size.ceil_div(2)].all(bees => bees == 0)
+}
 
 // Makes everyone a day older, takes in the bees that have emerged, and returns how many die of age.
 pub fn Adults.grow(edit self, emerged: Count) -> Count {

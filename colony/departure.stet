@@ -15,13 +15,23 @@ pub type DepartureSign =
   | disturbed
   // No adults are left, so the hive is empty for certain.
   | no_bees
+  // Every adult's age is at least half of an adult's life, so the colony will die out unless more
+  // emerge. It's a warning alone, which adds nothing to the chance, and comes after any other sign.
+  | dwindling
 
 // The chance that the colony leaves on one day, and the signs of it.
 pub data Departure { chance_ppm: Ppm, signs: List<DepartureSign> }
 
+// Dwindling adds no risk, so it doesn't count as the warning of one.
+pub spec fn Departure.warns_of_risk(self) -> Bool {
+  any sign in @signs { sign != :dwindling }
+}
+
 // The colony's prospects at the end of a day.
 pub data Outlook {
   adults: Count,
+  // No adult is in the first half of its life.
+  is_aging: Bool,
   has_open_brood: Bool,
   // There wasn't enough honey today to feed every adult and larva.
   is_starving: Bool,
@@ -33,7 +43,8 @@ pub data Outlook {
   upset_ppm: Ppm,
 }
 
-// The same facts in exact numbers, so that a claim can work them out from a day's report.
+// The facts that the chance depends on, in exact numbers, so that a claim can work them out from a
+// day's report.
 pub spec data Prospects {
   adults: Int,
   has_open_brood: Bool,
@@ -77,7 +88,7 @@ pub spec fn Prospects.chance_ppm(self, rates: Rates) -> Int {
   certain - (certain - hunger) * (certain - disturbance) / certain
 }
 
-// Whether the chance is the right one, and each sign is shown just when it's true.
+// Whether the chance is the right one, and each sign of risk is shown just when it's true.
 pub spec fn Departure.follows_from(self, facts: Prospects, rates: Rates) -> Bool {
   is_short = facts.adults > 0 and facts.missing_percent(rates) > 0
   @chance_ppm == facts.chance_ppm(rates)
@@ -89,17 +100,18 @@ pub spec fn Departure.follows_from(self, facts: Prospects, rates: Rates) -> Bool
 
 pub fn Outlook.departure(self, rates: Rates) -> Departure {
   // **No risk without a warning.**
-  claim if result.chance_ppm > 0 { not result.signs.is_empty() }
+  claim if result.chance_ppm > 0 { result.warns_of_risk() }
 
   // A fed, settled colony with its reserve of honey never leaves, and one with no bees is gone.
   spec has_reserve = @honey_mg >= @appetite_mg * rates.reserve_days
   claim if @adults > 0 and @upset_ppm == 0 and has_reserve and not @is_starving {
-    result.chance_ppm == 0 and result.signs.is_empty()
+    result.chance_ppm == 0 and not result.warns_of_risk()
   }
 
   claim if @adults == 0 { result.chance_ppm == certain }
 
   claim result.follows_from(@prospects(), rates)
+  claim result.signs.has(:dwindling) == (@adults > 0 and @is_aging)
 
   if @adults == 0 { return Departure { chance_ppm: certain, signs: [:no_bees] } }
 
@@ -108,6 +120,7 @@ pub fn Outlook.departure(self, rates: Rates) -> Departure {
   if shortage > 0 { signs.push(:low_stores) }
   if shortage > 0 and not @has_open_brood { signs.push(:no_open_brood) }
   if @upset_ppm > 0 { signs.push(:disturbed) }
+  if @is_aging { signs.push(:dwindling) }
 
   hunger = rates.hunger_leaving_ppm * shortage / 100
   disturbance = rates.disturbed_leaving_ppm * @upset_ppm / certain

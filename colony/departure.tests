@@ -1,6 +1,7 @@
 // Its reserve is 3 kg.
 const content = Outlook {
   adults: 10_000,
+  is_aging: false,
   has_open_brood: true,
   is_starving: false,
   honey_mg: 3_000_000,
@@ -42,8 +43,16 @@ test "hunger and disturbance combine" {
     == (24_900, [:low_stores, :disturbed])
 }
 
+test "dwindling comes last, and adds nothing to the chance" {
+  aging = Outlook { ..content, is_aging: true }
+  expect judged(aging) == (0, [:dwindling])
+  expect judged(Outlook { ..aging, upset_ppm: 500_000, honey_mg: 0 })
+    == (24_900, [:low_stores, :disturbed, :dwindling])
+}
+
 test "an empty hive is lost, whatever it holds" {
-  expect judged(Outlook { ..content, adults: 0 }) == (certain, [:no_bees])
+  expect judged(Outlook { ..content, adults: 0, is_aging: each(true, false) })
+    == (certain, [:no_bees])
 }
 
 test "cutting half the comb takes half the settling days to get over" {
