@@ -51,6 +51,26 @@ fn the_sample_notes_give_a_year_and_a_table_of_plans() {
 }
 
 #[test]
+fn the_sample_notes_give_the_saved_report() {
+    assert_eq!(answer(""), include_str!("sample_report.txt"));
+}
+
+#[test]
+fn a_dwindling_colony_is_shown_before_it_dies() {
+    let report = report("no-pollen", "Akello,Banana,1,120,365,400,0\n");
+    for (day, remarks) in [
+        ("60", "Banana"),
+        ("74", "Banana"),
+        ("88", "Banana, [Dwindling]"),
+        ("102", "Banana, [Dwindling]"),
+        ("116", "Banana, [Dwindling], [NoBees]"),
+        ("130", "Banana, [NoBees]"),
+    ] {
+        assert_eq!(on_day(&report, day)[2], remarks, "day {day}");
+    }
+}
+
+#[test]
 fn a_plant_may_flower_in_both_rainy_seasons() {
     let report = report(
         "two-seasons",
