@@ -51,6 +51,14 @@ It recommends the least amount that's safe in every future, along with every lar
 
 **Amounts that weren't tried aren't vouched for,** whether they lie between two steps or beyond the largest. Nor are two spells in a row, or the same harvests made again the next year. A spell begins the next time its first day comes, so for one that's already under way, give today as its first day. The caller's today is day 60. A spell can also lower the risk, since the colony grows differently and may have less to cut.
 
+## When a colony dwindles
+
+A colony that raises no young can die of old age beside its honey. So a day shows the sign "dwindling" when it ends with at least one adult, and every adult's age is at least half of an adult's life. With the default life of 50 days, all must be 25 or older. The caller shows it as `[Dwindling]`.
+
+If days 175 to 220 of its second year offer nothing, the caller's colony shows the sign on days 211 to 235, and is gone on day 236. It's a warning alone, and adds nothing to the chance of departure. If the spell ends on day 210, the colony shows it on days 211 to 229, and recovers.
+
+**The sign has limits.** It doesn't foresee deaths from hunger or in the field, and a life of one day leaves no time to warn. A colony that stays tiny, but keeps raising a few bees, shows no sign and no risk for that, so look at its numbers too. With days 233 to 365 at 1%, the caller's colony falls to 365 adults, with no sign and a risk of 0.
+
 ## How notes are pooled
 
 Each line of the notes is `keeper,plant,first,peak,last,honey,pollen`, as in hosts/rust/notes.csv. A line that begins with `#`, indented or not, is a comment.
@@ -141,7 +149,8 @@ For every calendar, hive size and set of rates, and every call that returns:
 - **Cut wax is paid for.** A harvest counts every cell that it cuts, and quotes the same honey for each as the bees pay to build one. Those cells are shown as still to rebuild until as many have been built. The bees build no more than the builders and the day's spare nectar allow.
 - **Builders don't stand idle.** No bee builds on a day when the honey runs out, and the builders' wax all goes into comb, to within one cell and one bee's work.
 - **No swarm without a warning.** A swarm leaves only on the day after queen cells were shown as due, and never on a day when young died. It has at least one bee, and takes 30 mg of honey for each, or all that there is.
-- **No risk without a warning.** A day with any chance of departure has a sign, and a trial with any has such a day. The chance and the signs follow from the bees, stores and flow that the day reports, from whether the honey ran out, and from the upset of recent cuts. A cut never lessens that upset. A colony counts on a good flow lasting, so one with empty combs may show no sign.
+- **No risk without a warning.** A day with any chance of departure has a sign other than dwindling, and a trial with any has such a day. The chance and those signs follow from the bees, stores and flow that the day reports, from whether the honey ran out, and from the upset of recent cuts. A cut never lessens that upset. A colony counts on a good flow lasting, so one with empty combs may show no sign.
+- **No death of old age without a warning.** If adults live two days or more, and old age alone empties the hive, then the day before showed dwindling. It can't happen on a colony's first day. A day shows that sign just when it ends with adults, and each one's age is at least half of your `adult_days`. The chance of departure doesn't depend on it.
 - **Less honey doesn't make a day safer, where there's room.** If two hives differ only in their honey and each lives a day, the one with less never reports a lower chance of departure. This covers a day on which neither has builders or sends a swarm, and the fuller one ends with an empty cell.
 - **The figures are lived.** A trial's days, visits, honey cut and risk are what `harvest_leaving` and `live_day` give if you call them day by day, with each day's forage, and count the risk from today. So is each risk and weight in a recommendation, for each amount and future and for no harvest, and so are its visits. Those are for one visit on each harvest day, and end 365 days from the morning of the last.
 - **The recommendation is safe.** The amounts tried are every step from 0 up to the largest. The recommended one, and each larger one, has a risk within your limit in the ordinary future and in each spell. It's the least such amount, and there's none only if the last one tried is unsafe.
@@ -157,10 +166,10 @@ Outside those limits it can be false, since honey takes up room, and a fuller hi
 
 - How a bloom's yield climbs and falls, and which plants are named on a day.
 - That as many bees build as can be kept at work, how the jobs are shared while they do, and how much comb they want. How many eggs are laid in a full hive or on the day of a swarm, and which cells the young and the food go in.
-- How long an adult lives, how many larvae die when the honey runs out, and how fast honey is sealed.
+- How the adults' ages are kept and how long one lives, how many larvae die when the honey runs out, and how fast honey is sealed.
 - When queen cells appear, how long their warning and the wait for a new queen last, and how many bees a swarm takes.
 - The order in which advice picks combs, and the unsealed honey in a harvest.
-- How much a cut upsets the bees, how soon they settle, and just how the days' chances combine.
+- How much a cut upsets the bees, how soon they settle, just how the days' chances combine, and the order of a day's signs.
 - That the order of a plan or of harvest days doesn't matter. A trial's expected honey, swarms and lowest stores.
 - The Rust caller, with its options and how it shows a recommendation.
 
