@@ -1,7 +1,10 @@
 # Notes
 
+## Open question
+- **What if the starting young don't fit in the starting combs?** The ticket doesn't say. Dropping some would break rule 15, and extra comb would be wax that nobody paid for, so the start is refused. That's a new case of `BadStart`, `young_overflow`, which a Rust program that matches on every case has to add. If the young fit, but leave too little room for the food, it's `stores_overflow`.
+
 ## Rules that must always hold
-1. **No bee from nowhere.** Every adult was an egg, a larva and a pupa for the full time of each, or came with the starting colony.
+1. **No bee from nowhere.** Every adult was an egg, a larva and a pupa for the full time of each, or came with the starting colony, as an adult or as one of its young.
 2. **One thing to a cell.** A cell holds young, pollen, honey or nothing, so a comb never holds more than it has cells for.
 3. **The young are never harvested.** A comb with even one egg in it is never called ripe, recommended or cut. A harvest that names one is refused.
 4. **What I asked to leave is left.** Following the advice never takes the stores below the amount that I named.
@@ -15,12 +18,15 @@
 12. **A lean spell only takes away.** It never adds forage, and changes nothing before it begins.
 13. **No death of old age without a warning.** If adults live two days or more, and old age alone empties the hive, then the day before showed "dwindling".
 14. **README.md can be followed.** From a fresh checkout, its commands work as they're shown.
+15. **The young that I gave.** A colony starts with just the eggs, larvae and pupae that I gave. If I give none, its combs hold no young, and nothing else depends on those three numbers.
+16. **No early emergence.** None of the starting young emerges before it has lived the rest of its days as young.
 
 ## Other rules
 - No dice are rolled. The library follows the colony that stays, and works out the chance that it would have left. So two harvest plans differ only by the plans, and never by luck.
 - The default rates and the sample notes are guesses for East African bees in top-bar hives, and README.md has to say so.
 - Queens and drones aren't counted apart from the other adults. A new queen is one of the colony's eggs, and takes as long to grow as a worker. A queen never fails.
-- A starting colony has no young, and its adults are spread evenly over the ages.
+- A starting colony's adults are spread evenly over the ages, and the young of each stage over that stage's days, with any odd ones among the youngest. Those are their ages on the evening before the first day, so the oldest pupae emerge on that day.
+- The starting young go into the starting combs from the entrance backward, oldest first, before the food does. From then on they're like any other young, so larvae that the colony can't feed or nurse die on the first day.
 - A cell holds 330 mg of honey or 230 mg of pollen.
 - The queen lays from the entrance backward, pollen goes beside the young, and honey goes at the back. Food that finds no cell is reported as wasted.
 - Nursing comes before other jobs. Any adult can do any job, whatever its age.
@@ -45,4 +51,4 @@
 - An amount is safe if its risk is at or under the limit in every future. The least amount that's safe along with every larger one tried is recommended. If there's none, that's an answer and no error.
 - With `--harvest`, the caller prints the first year as usual, and then a recommendation in place of its table of plans, trying whole kilograms from 0 to 48. It rounds risks up, so that none over the limit looks within it.
 - A bad option, a second `--harvest` or `--risk`, or another option without `--harvest` gives a message, no output and exit code 2.
-- Inputs have ranges, far beyond any real hive's, that bound the memory, time and arithmetic: up to 200 bars, 100,000 cells to a comb, a million starting adults, 365 days to a stage, and 36,500 days to a trial. A call with a number outside its range is refused.
+- Inputs have ranges, far beyond any real hive's, that bound the memory, time and arithmetic: up to 200 bars, 100,000 cells to a comb, a million each of starting adults, eggs, larvae and pupae, 365 days to a stage, and 36,500 days to a trial. A call with a number outside its range is refused.
