@@ -1,29 +1,19 @@
 // The adult bees, by age.
 
+import ./ages { spread_evenly }
 import ./rates { Percent }
 import ./units { Count }
 
 pub type Adults { by_age: List<Count> } where by_age.size > 0
   claim every method { @life_days() == (old self).life_days() }
 
-// The bees of a starting colony are spread evenly over the ages, with any odd ones among the
-// youngest.
+// The bees of a starting colony are spread evenly over the ages.
 pub fn Adults.new(count: Count, life_days: Count) -> Adults {
   require life_days > 0
   claim result.total() == count and result.life_days() == life_days
   claim if count > 0 and life_days >= 2 { result.oldest() < count }
 
-  var by_age = List<Count>(), left: Count = count
-  for age in 0..life_days {
-    invariant by_age.size == age and by_age.sum() + left == count
-    invariant age == 0 or count == 0 or by_age[0] > 0
-
-    of_this_age = left.ceil_div(life_days - age)
-    by_age.push(of_this_age)
-    left -= of_this_age
-  }
-
-  Adults { by_age }
+  Adults { by_age: spread_evenly(count, life_days) }
 }
 
 pub spec fn Adults.total(self) -> Int { @by_age.sum() }
