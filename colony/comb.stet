@@ -103,6 +103,22 @@ pub fn Comb.lay(edit self, eggs: Count) -> Count {
   laid
 }
 
+// Moves young that are waiting for a cell into this comb, oldest first. They're listed by age.
+pub fn Comb.place_young(edit self, edit waiting: List<Count>) -> Count {
+  require waiting.size == @young.size
+
+  room = @empty_cells()
+  var placed: Count = 0
+  for age in reverse 0..waiting.size {
+    moved = min(waiting[age], room - placed)
+    waiting[age] -= moved
+    @young[age] += moved
+    placed += moved
+  }
+
+  placed
+}
+
 pub fn Comb.lose_young(edit self, age: Count, count: Count) -> Count {
   require age < @young.size
   claim result == min(count, (old self).younger_than(age + 1) - (old self).younger_than(age))

@@ -196,6 +196,15 @@ pub fn Combs.lay(edit self, eggs: Count) -> Count {
   eggs - left
 }
 
+// Puts young that are listed by age into the combs, from the entrance backward and oldest first.
+pub fn Combs.place_young(edit self, by_age: [Count]) -> Count {
+  require by_age.size == @growing_days
+
+  var waiting = copy by_age, placed: Count = 0
+  for edit comb in @bars { placed += comb.place_young(edit waiting) }
+  placed
+}
+
 // Gives up young that are at least `from` days old and less than `to`. The youngest go first, and
 // among those of one age, the farthest from the entrance.
 pub fn Combs.lose_young(edit self, from: Count, to: Count, count: Count) -> Count {

@@ -49,3 +49,16 @@ test "the youngest of the young are given up first" {
   expect combs.lose_young(0, 2, 5) == 5
   expect combs.bars[0].young == [0, 2, 0]
 }
+
+test "young of several ages are placed from the entrance backward, oldest first" {
+  var combs = partly_built()
+  expect combs.place_young([9, 8, 6]) == 23
+  expect combs.bars.map(comb => comb.young) == [[0, 4, 6], [6, 4, 0], [3, 0, 0], [0, 0, 0]]
+}
+
+test "young are placed only in cells that are built and empty" {
+  var combs = partly_built()
+  _ = combs.store(Food { honey_mg: 1, pollen_mg: 1 })
+  expect combs.place_young([9, 9, 9]) == 23
+  expect combs.bars.map(comb => comb.young) == [[0, 0, 9], [1, 9, 0], [4, 0, 0], [0, 0, 0]]
+}
