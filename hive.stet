@@ -7,6 +7,7 @@
 part by_hand, recommendation, risk, trial
 
 import ./colony/adults { Adults }
+import ./colony/ages { even_share, spread_evenly }
 import ./colony/calendar { Calendar }
 import ./colony/comb { Comb }
 import ./colony/combs { Combs, older_young_add_to_the_count, same_young_emerge_alike }
@@ -26,6 +27,7 @@ import ./colony/units {
 pub type Bars = Int where 1 <= it <= 200
 pub type Cells = Int where 1 <= it <= 100_000
 pub type Bees = Int where 1 <= it <= 1_000_000
+pub type Young = Int where 0 <= it <= 1_000_000
 
 // The defaults are for a Kenya top-bar hive, whose full comb holds about 2 kg of honey.
 pub data HiveSize {
@@ -34,7 +36,7 @@ pub data HiveSize {
   cells_per_comb: Cells = 6000,
 }
 
-// The colony that moves in. It has a laying queen, and no young yet.
+// A swarm that's moving in, or the colony in a hive that has just been opened. Its queen is laying.
 pub data Start {
   // The first day that it will live through.
   day: DayOfYear,
@@ -43,15 +45,38 @@ pub data Start {
   combs: Count = 0,
   // The food that's already in those combs. The honey is sealed.
   stores: Food = Food {},
+  // The young that are already in those combs. Each stage's are spread evenly over its days, as of
+  // the evening before the first day.
+  eggs: Young = 0,
+  larvae: Young = 0,
+  pupae: Young = 0,
 }
 
-pub type BadStart = more_combs_than_bars | stores_overflow
+fn Start.young_by_age(self, rates: Rates) -> List<Count> {
+  spread_evenly(@eggs, rates.egg_days)
+    + spread_evenly(@larvae, rates.larva_days)
+    + spread_evenly(@pupae, rates.pupa_days)
+}
+
+// The young of this age that the caller asked for.
+spec fn Start.young_aged(self, age: Int, rates: Rates) -> Int {
+  if age < rates.egg_days {
+    even_share(@eggs, rates.egg_days, age)
+  } else if age < rates.egg_days + rates.larva_days {
+    even_share(@larvae, rates.larva_days, age - rates.egg_days)
+  } else {
+    even_share(@pupae, rates.pupa_days, age - rates.egg_days - rates.larva_days)
+  }
+}
+
+pub type BadStart = more_combs_than_bars | stores_overflow | young_overflow
 
 BadStart is Shown {
   fn text(self) -> Text {
     match self {
       :more_combs_than_bars => "the hive has fewer bars than starting combs"
       :stores_overflow => "the starting stores don't fit in the starting combs"
+      :young_overflow => "the starting young don't fit in the starting combs"
     }
   }
 }
@@ -212,9 +237,25 @@ export fn Hive.new(calendar: Calendar, size: HiveSize, rates: Rates, start: Star
     fails BadStart {
   // **No bee from nowhere.**
   claim if succeeds { result.adults.total() == start.adults }
+
+  // **The young that I gave.**
   claim if succeeds {
+    result.eggs() == start.eggs
+      and result.larvae() == start.larvae
+      and result.young() == start.eggs + start.larvae + start.pupae
+  }
+
+  claim if succeeds and start.eggs + start.larvae + start.pupae == 0 {
     every comb in result.combs.bars {
       every count in comb.young { count == 0 }
+    }
+  }
+
+  // **No early emergence.** None is older than its place in its stage makes it. From here on,
+  // `live_day` ages them a day at a time, and lets only the fully grown emerge.
+  claim if succeeds {
+    every age in 0..result.combs.growing_days {
+      result.combs.aged(age) == start.young_aged(age, rates)
     }
   }
 
@@ -242,6 +283,8 @@ export fn Hive.new(calendar: Calendar, size: HiveSize, rates: Rates, start: Star
 
   var combs = Combs.new(size.bars, size.cells_per_comb, rates.growing_days())
   _ = combs.build(start.combs * size.cells_per_comb)
+  young = start.young_by_age(rates)
+  if combs.place_young(young) != young.sum() { fail :young_overflow }
   if combs.store(start.stores) != start.stores { fail :stores_overflow }
 
   combs.ripen(1)

@@ -39,9 +39,9 @@ pub fn colony_in_dearth(honey_mg: Int, rates: Rates = Rates {}) -> Hive {
   Hive.new(Calendar.new([]), HiveSize {}, rates, start)
 }
 
-// The Rust caller's colony as it moves in, on day 60. These are its pooled sample notes.
-pub fn callers_swarm() -> Hive {
-  calendar = Calendar.new([
+// The Rust caller's sample notes, once it has pooled them.
+pub fn callers_calendar() -> Calendar {
+  Calendar.new([
     bloom("Albizia", (54, 82, 111), 425, 140),
     bloom("Banana", (1, 120, 365), 40, 25),
     bloom("Black-jack", (180, 300, 179), 35, 35),
@@ -53,7 +53,11 @@ pub fn callers_swarm() -> Hive {
     bloom("Maize", (285, 305, 330), 0, 220),
     bloom("Vernonia", (298, 327, 365), 425, 100),
   ])
-  Hive.new(calendar, HiveSize {}, Rates {}, Start { day: 60, adults: 8000 })
+}
+
+// The Rust caller's colony as it moves in, on day 60.
+pub fn callers_swarm() -> Hive {
+  Hive.new(callers_calendar(), HiveSize {}, Rates {}, Start { day: 60, adults: 8000 })
 }
 
 // That colony a year later.

@@ -64,6 +64,8 @@ pub spec fn Combs.cells(self) -> Int { @bars.sum(comb => comb.cells) }
 
 pub spec fn Combs.younger_than(self, age: Int) -> Int { @bars.sum(comb => comb.younger_than(age)) }
 
+pub spec fn Combs.aged(self, age: Int) -> Int { @younger_than(age + 1) - @younger_than(age) }
+
 // The young that have been through every day of every stage.
 pub spec fn Combs.fully_grown(self) -> Int { @bars.sum(comb => comb.young.last() else 0) }
 

@@ -1,5 +1,7 @@
 //! Calls the built library as any Rust program would.
-use stet_hive::{stet, BadCut, Bloom, Calendar, Hive, HiveSize, LeanSpell, Question, Rates, Start, Visit};
+use stet_hive::{
+    stet, BadCut, BadStart, Bloom, Calendar, Hive, HiveSize, LeanSpell, Question, Rates, Start, Visit,
+};
 
 fn coffee() -> Bloom {
     Bloom {
@@ -28,7 +30,7 @@ fn a_bad_bloom_is_named() {
     assert_eq!(problem.to_string(), "the peak of coffee isn't between its first and last days");
 }
 
-fn hive_with(rates: &Rates) -> Result<Hive, stet::Error<stet_hive::BadStart>> {
+fn hive_with(rates: &Rates) -> Result<Hive, stet::Error<BadStart>> {
     let calendar = Calendar::new(&[coffee()]).unwrap();
     Hive::new(&calendar, &HiveSize::with_defaults(), rates, &Start::with_defaults(20, 8000))
 }
@@ -59,6 +61,43 @@ fn a_rate_outside_its_range_is_refused() {
         hive_with(&Rates { larva_days: 0, ..Rates::with_defaults() }),
         Err(stet::Error::Call(_))
     ));
+}
+
+/// Starts a colony with these eggs, larvae and pupae, in a hive that has room for 3 million.
+fn hive_with_young([eggs, larvae, pupae]: [i64; 3], combs: i64) -> Result<Hive, stet::Error<BadStart>> {
+    let calendar = Calendar::new(&[coffee()]).unwrap();
+    let size = HiveSize { bars: 30, cells_per_comb: 100_000 };
+    let start = Start { combs, eggs, larvae, pupae, ..Start::with_defaults(20, 8000) };
+    Hive::new(&calendar, &size, &Rates::with_defaults(), &start)
+}
+
+#[test]
+fn each_stage_may_start_with_up_to_a_million_and_has_none_by_default() {
+    let young = |hive: Hive| hive.population().map(|bees| [bees.eggs, bees.larvae, bees.pupae]).unwrap();
+    assert_eq!(young(hive_with(&Rates::with_defaults()).unwrap()), [0; 3]);
+    for given in [[0, 1, 2], [1_000_000; 3]] {
+        assert_eq!(young(hive_with_young(given, 30).unwrap()), given);
+    }
+}
+
+#[test]
+fn starting_young_outside_their_range_are_refused() {
+    for bad in [-1, 1_000_001] {
+        for given in [[bad, 0, 0], [0, bad, 0], [0, 0, bad]] {
+            let Err(stet::Error::Call(problem)) = hive_with_young(given, 30) else {
+                panic!("{given:?} wasn't refused as out of range");
+            };
+            assert_eq!(problem.kind, stet::ErrorKind::InvalidArgument);
+        }
+    }
+}
+
+#[test]
+fn young_with_no_comb_are_named_as_the_problem() {
+    let Err(stet::Error::Failed(problem)) = hive_with_young([1, 0, 0], 0) else {
+        panic!("the egg was accepted");
+    };
+    assert_eq!(problem.to_string(), "the starting young don't fit in the starting combs");
 }
 
 #[test]

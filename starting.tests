@@ -1,0 +1,94 @@
+import ./colony/calendar { Calendar }
+import ./colony/rates { Rates }
+import ./colony/units { Food }
+import ./hive { Hive, HiveSize, Population, Question, Start }
+import ./samples { callers_calendar, live }
+
+const kg = 1_000_000
+
+const opened = Start {
+  day: 1,
+  adults: 10_000,
+  combs: 10,
+  stores: Food { honey_mg: 10 * kg, pollen_mg: kg },
+  eggs: 3000,
+  larvae: 5000,
+  pupae: 11_000,
+}
+
+fn in_dearth(start: Start, rates: Rates = Rates {}) -> Hive {
+  Hive.new(Calendar.new([]), HiveSize {}, rates, start)
+}
+
+test "an opened hive has its young at the front, pollen beside them, and honey at the back" {
+  hive = in_dearth(opened)
+  expect hive.population() == Population { eggs: 3000, larvae: 5000, pupae: 11_000, adults: 10_000 }
+
+  combs = hive.combs()
+  expect combs[..5].map(comb => (comb.young_cells, comb.pollen_cells, comb.honey_mg))
+    == [(6000, 0, 0), (6000, 0, 0), (6000, 0, 0), (1000, 4348, 0), (0, 0, 100_000)]
+  expect hive.ripe_bars() == [5, 6, 7, 8, 9]
+  expect hive.duplicate().harvest([3]) fails :holds_young(3)
+}
+
+test "the starting young are nursed and fed, and grow up" {
+  var hive = in_dearth(opened)
+  days = live(edit hive, 20)
+  expect days[0].jobs.nurses == 2500
+  expect days[0].eaten == Food { honey_mg: 233_000, pollen_mg: 125_000 }
+  expect days[0].population
+    == Population { eggs: 2104, larvae: 5000, pupae: 11_000, adults: 10_800 }
+  expect days[..19].all(day => day.emerged == 1000 and day.young_lost == 0)
+  expect days[19].emerged == days[0].eggs_laid == 104
+}
+
+test "the odd ones of each stage are among its youngest" {
+  var hive = in_dearth(Start { ..opened, eggs: 4, larvae: 7, pupae: 13 })
+  expect live(edit hive, 19).map(day => day.emerged)
+    == [1, 1, 1, 1, 1, 1, 1, 1, 1, 2, 2, 1, 1, 1, 2, 2, 1, 1, 2]
+}
+
+test "the starting young are spread over the caller's stages" {
+  rates = Rates { egg_days: 1, larva_days: 1, pupa_days: 2 }
+  var hive = in_dearth(Start { ..opened, eggs: 100, larvae: 200, pupae: 301 }, rates)
+  expect live(edit hive, 4).map(day => day.emerged) == [150, 151, 200, 100]
+}
+
+test "with no pollen, only the starting young that are past feeding emerge" {
+  var hive = in_dearth(Start { ..opened, stores: Food { honey_mg: 10 * kg } })
+  first = live(edit hive, 6)
+  expect first.map(day => day.young_lost) == [5000, 1000, 1000, 0, 0, 0]
+  expect hive.combs().map(comb => comb.young_cells) == [0, 6000] + List.filled(22, 0)
+
+  days = first + live(edit hive, 7)
+  expect days[..12].all(day => day.emerged == 1000) and days[12].emerged == 0
+}
+
+const one_harvest = Question {
+  harvest_days: [165],
+  limit_ppm: 100_000,
+  spells: [],
+  step_mg: kg,
+  largest_mg: 48 * kg,
+}
+
+test "a hive that has young is told to leave more" {
+  stores = Food { honey_mg: 45 * kg, pollen_mg: 150_000 }
+  bare = Start { day: 165, adults: 7900, combs: 24, stores }
+  start = Start { ..bare, eggs: 1600, larvae: 2000, pupae: 800 }
+  answer = Hive.new(callers_calendar(), HiveSize {}, Rates {}, start).recommend(one_harvest)
+  expect answer.recommended?.leave_mg == 4 * kg
+  expect answer.amounts[3..5].map(amount => amount.outcomes[0].gone_ppm) == [355_774, 71_217]
+
+  without = Hive.new(callers_calendar(), HiveSize {}, Rates {}, bare).recommend(one_harvest)
+  expect without.recommended?.leave_mg == 2 * kg
+}
+
+test "young that don't fit in the starting combs are refused, and none is dropped" {
+  full = Start { day: 1, adults: 1, combs: 1, eggs: 1000, larvae: 2000, pupae: 3000 }
+  expect in_dearth(full).combs()[0].young_cells == 6000
+  expect in_dearth(Start { ..full, eggs: 1001 }) fails :young_overflow
+  expect in_dearth(Start { day: 1, adults: 1, pupae: 1 }) fails :young_overflow
+  expect in_dearth(Start { ..full, stores: Food { honey_mg: 1 } }) fails :stores_overflow
+  expect in_dearth(Start { ..full, stores: Food { pollen_mg: 1 } }) fails :stores_overflow
+}
