@@ -88,7 +88,8 @@ fn near(edit rng: Rng, usual: Int) -> Int {
 }
 
 // Rates from their types' whole ranges nearly always kill a colony on its first day. These give
-// colonies that grow, swarm, go hungry and starve within a few weeks.
+// colonies that grow, swarm, go hungry and starve within a few weeks. Half of them start with
+// young.
 pub fn draw_setup(edit rng: Rng) -> Setup {
   adults = rng.between(1, [20, 500, 20_000][rng.below(3)])
   size = HiveSize { bars: rng.between(1, 8), cells_per_comb: rng.between(1, adults) }
@@ -113,12 +114,18 @@ pub fn draw_setup(edit rng: Rng) -> Setup {
     })
   }
 
-  Setup {
-    calendar: Calendar.new(blooms),
-    size,
-    rates: draw_rates(edit rng, adults),
-    start: Start { day: 1, adults, combs, stores },
-  }
+  rates = draw_rates(edit rng, adults)
+  bare = Start { day: 1, adults, combs, stores }
+  room = cells - stores.honey_mg.ceil_div(330) - stores.pollen_mg.ceil_div(230)
+  start = if rng.below(2) == 0 { bare } else { with_young(edit rng, bare, room) }
+  Setup { calendar: Calendar.new(blooms), size, rates, start }
+}
+
+// The young take up to this many cells.
+fn with_young(edit rng: Rng, start: Start, room: Int) -> Start {
+  eggs = rng.between(0, room / 2)
+  larvae = rng.between(0, room / 2)
+  Start { ..start, eggs, larvae, pupae: rng.between(0, room - eggs - larvae) }
 }
 
 fn draw_rates(edit rng: Rng, adults: Int) -> Rates {

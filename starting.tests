@@ -1,8 +1,9 @@
-import ./colony/calendar { Calendar }
+import random
+import ./colony/calendar { Bloom, Calendar }
 import ./colony/rates { Rates }
 import ./colony/units { Food }
-import ./hive { Hive, HiveSize, Population, Question, Start }
-import ./samples { callers_calendar, live }
+import ./hive { Bees, Hive, HiveSize, Population, Question, Start, Young }
+import ./samples { callers_calendar, draw_setup, live }
 
 const kg = 1_000_000
 
@@ -91,4 +92,57 @@ test "young that don't fit in the starting combs are refused, and none is droppe
   expect in_dearth(Start { day: 1, adults: 1, pupae: 1 }) fails :young_overflow
   expect in_dearth(Start { ..full, stores: Food { honey_mg: 1 } }) fails :stores_overflow
   expect in_dearth(Start { ..full, stores: Food { pollen_mg: 1 } }) fails :stores_overflow
+}
+
+// Deals each stage's young out one at a time, youngest age first, and counts them by age.
+fn dealt_by_age(start: Start, rates: Rates) -> List<Int> {
+  var by_age = List<Int>()
+  for (count, days) in [
+    (start.eggs, rates.egg_days),
+    (start.larvae, rates.larva_days),
+    (start.pupae, rates.pupa_days),
+  ] {
+    var stage = List.filled(days, 0)
+    for bee in 0..count { stage[bee % days] += 1 }
+    by_age.append(stage)
+  }
+
+  by_age
+}
+
+test "no starting young emerge early, and all emerge on time unless some are lost" (seed: u64) {
+  var rng = random.new(seed)
+  setup = draw_setup(edit rng)
+  var hive = setup.hive(), lost = 0, missing = 0
+  for due in dealt_by_age(setup.start, setup.rates).reversed() {
+    if rng.below(4) == 0 { _ = hive.harvest_leaving(0) }
+    day = hive.live_day()
+    missing += due - day.emerged
+    expect day.emerged <= due and missing <= lost
+    lost += day.young_lost
+  }
+}
+
+test "whatever the rates and the young, a start is refused or every bee is accounted for" (
+  rates: Rates,
+  size: HiveSize,
+  adults: Bees,
+  young: (Young, Young, Young),
+  bloom: Bloom,
+) {
+  (eggs, larvae, pupae) = young
+  calendar = Calendar.new([Bloom { ..bloom, peak_day: bloom.first_day }])
+  start = Start { day: bloom.first_day, adults, combs: size.bars, eggs, larvae, pupae }
+  if eggs + larvae + pupae > size.bars * size.cells_per_comb {
+    expect Hive.new(calendar, size, rates, start) fails :young_overflow
+    return
+  }
+
+  var hive = Hive.new(calendar, size, rates, start), alive = eggs + larvae + pupae + adults
+  expect hive.population() == Population { eggs, larvae, pupae, adults }
+  for day in live(edit hive, 3) {
+    alive += day.eggs_laid - day.young_lost - day.died - (day.swarm?.bees else 0)
+    bees = day.population
+    expect bees.eggs + bees.larvae + bees.pupae + bees.adults == alive
+  }
 }

@@ -195,8 +195,8 @@ fn several_threads_can_ask_at_once_and_the_hive_is_not_changed() {
     assert_eq!(hive.try_plan(&[], 365).unwrap(), hive_in_flow().try_plan(&[], 365).unwrap());
 }
 
-/// Returns the largest hive, with the hungriest, busiest bees.
-fn largest_hive(stage_days: i64) -> Hive {
+/// Returns the largest hive, with the hungriest, busiest bees, and this many young of each stage.
+fn largest_hive(stage_days: i64, young: i64) -> Hive {
     let bloom = Bloom { last_day: 365, honey_mg: 1_000_000_000, pollen_mg: 1_000_000_000, ..coffee() };
     let calendar = Calendar::new(&vec![bloom; 1000]).unwrap();
     let rates = Rates {
@@ -215,12 +215,13 @@ fn largest_hive(stage_days: i64) -> Hive {
         ..Rates::with_defaults()
     };
     let size = HiveSize { bars: 200, cells_per_comb: 100_000 };
-    Hive::new(&calendar, &size, &rates, &Start { combs: 200, ..Start::with_defaults(1, 1_000_000) }).unwrap()
+    let start =
+        Start { combs: 200, eggs: young, larvae: young, pupae: young, ..Start::with_defaults(1, 1_000_000) };
+    Hive::new(&calendar, &size, &rates, &start).unwrap()
 }
 
 /// Tries the largest hive with a visit on every day of the year.
-fn try_largest(stage_days: i64, day_count: i64) {
-    let hive = largest_hive(stage_days);
+fn try_largest(hive: Hive, day_count: i64) {
     let plan: Vec<Visit> = (1..=365).map(|day| Visit { day, leave_mg: 1_000_000_000 }).collect();
     let trial = hive.try_plan(&plan, day_count).unwrap();
     assert_eq!(trial.days.len() as i64, day_count);
@@ -229,12 +230,19 @@ fn try_largest(stage_days: i64, day_count: i64) {
 
 #[test]
 fn the_largest_hive_runs_for_the_longest_trial() {
-    try_largest(5, 36_500);
+    try_largest(largest_hive(5, 0), 36_500);
 }
 
 #[test]
 fn the_largest_hive_raises_the_slowest_young() {
-    try_largest(365, 1200);
+    try_largest(largest_hive(365, 0), 1200);
+}
+
+#[test]
+fn the_largest_hive_raises_the_most_starting_young() {
+    for stage_days in [1, 365] {
+        try_largest(largest_hive(stage_days, 1_000_000), 1200);
+    }
 }
 
 #[test]
@@ -246,7 +254,7 @@ fn the_largest_hive_answers_the_largest_question() {
         largest_mg: 6000 * KG,
         ..question()
     };
-    let answer = largest_hive(5).recommend(&question).unwrap();
+    let answer = largest_hive(5, 0).recommend(&question).unwrap();
     assert_eq!((answer.amounts.len(), answer.unharvested_ppm.len(), answer.day_count), (101, 5, 729));
     assert!(answer.amounts[0].outcomes[0].harvested_mg > 0);
 }
