@@ -10,7 +10,9 @@ import ./colony/adults { Adults }
 import ./colony/ages { even_share, spread_evenly }
 import ./colony/calendar { Calendar }
 import ./colony/comb { Comb }
-import ./colony/combs { Combs, older_young_add_to_the_count, same_young_emerge_alike }
+import ./colony/combs {
+  Combs, no_young_means_none_on_any_comb, older_young_add_to_the_count, same_young_emerge_alike,
+}
 import ./colony/departure {
   Departure, Outlook, Prospects, either, upset_after_a_day, upset_by_cut, worse_is_never_safer,
 }
@@ -53,6 +55,12 @@ pub data Start {
 }
 
 fn Start.young_by_age(self, rates: Rates) -> List<Count> {
+  claim result.size == rates.growing_days()
+  claim result[..rates.egg_days].sum() == @eggs
+    and result[..rates.capping_age()].sum() == @eggs + @larvae
+    and result.sum() == @eggs + @larvae + @pupae
+  claim every age, count in result { count == @young_aged(age, rates) }
+
   spread_evenly(@eggs, rates.egg_days)
     + spread_evenly(@larvae, rates.larva_days)
     + spread_evenly(@pupae, rates.pupa_days)
@@ -238,14 +246,15 @@ export fn Hive.new(calendar: Calendar, size: HiveSize, rates: Rates, start: Star
   // **No bee from nowhere.**
   claim if succeeds { result.adults.total() == start.adults }
 
-  // **The young that I gave.**
+  // **The young that I gave.** They're refused only if they outnumber the starting cells.
+  spec given = start.eggs + start.larvae + start.pupae
+  claim (fails :young_overflow)
+    == (start.combs <= size.bars and given > start.combs * size.cells_per_comb)
   claim if succeeds {
-    result.eggs() == start.eggs
-      and result.larvae() == start.larvae
-      and result.young() == start.eggs + start.larvae + start.pupae
+    result.eggs() == start.eggs and result.larvae() == start.larvae and result.young() == given
   }
 
-  claim if succeeds and start.eggs + start.larvae + start.pupae == 0 {
+  claim if succeeds and given == 0 {
     every comb in result.combs.bars {
       every count in comb.young { count == 0 }
     }
@@ -283,11 +292,25 @@ export fn Hive.new(calendar: Calendar, size: HiveSize, rates: Rates, start: Star
 
   var combs = Combs.new(size.bars, size.cells_per_comb, rates.growing_days())
   _ = combs.build(start.combs * size.cells_per_comb)
+  prove every comb in combs.bars {
+    comb.young.sum() == 0 and comb.honey_mg == 0 and comb.pollen_mg == 0
+  }
+
+  prove combs.cells() == start.combs * size.cells_per_comb
+  prove combs.room() == combs.cells()
+  prove every age in 0..=combs.growing_days { combs.younger_than(age) == 0 }
+
   young = start.young_by_age(rates)
   if combs.place_young(young) != young.sum() { fail :young_overflow }
+  spec placed = combs
+  prove every age in 0..=combs.growing_days { combs.younger_than(age) == young[..age].sum() }
   if combs.store(start.stores) != start.stores { fail :stores_overflow }
 
   combs.ripen(1)
+  prove combs.has_young_of(placed)
+  prove every age in 0..=combs.growing_days { combs.younger_than(age) == young[..age].sum() }
+  prove every age in 0..combs.growing_days { combs.aged(age) == young[age] }
+  proof no_young_means_none_on_any_comb(combs)
 
   // This step spares the prover a long search.
   prove combs.honey() == start.stores.honey_mg and combs.pollen() == start.stores.pollen_mg

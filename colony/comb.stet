@@ -39,6 +39,11 @@ pub fn Comb.empty_cells(self) -> Count {
   @cells - @young_cells() - @pollen_cells() - @honey_cells()
 }
 
+// The empty cells, in numbers that can't overflow.
+pub spec fn Comb.room(self) -> Int {
+  @cells - @young.sum() - @pollen_mg.ceil_div(230) - @honey_mg.ceil_div(330)
+}
+
 pub spec fn Comb.is_full(self) -> Bool {
   @young.sum() + @pollen_mg.ceil_div(230) + @honey_mg.ceil_div(330) == @cells
 }
@@ -106,10 +111,18 @@ pub fn Comb.lay(edit self, eggs: Count) -> Count {
 // Moves young that are waiting for a cell into this comb, oldest first. They're listed by age.
 pub fn Comb.place_young(edit self, edit waiting: List<Count>) -> Count {
   require waiting.size == @young.size
+  claim result == min((old waiting).sum(), (old self).room())
+  claim waiting.size == old waiting.size and waiting.sum() == (old waiting).sum() - result
+  claim every age in 0..=@young.size {
+    @younger_than(age) + waiting[..age].sum()
+      == (old self).younger_than(age) + (old waiting)[..age].sum()
+  }
 
   room = @empty_cells()
   var placed: Count = 0
   for age in reverse 0..waiting.size {
+    invariant placed == min((old waiting)[age..].sum(), room)
+
     moved = min(waiting[age], room - placed)
     waiting[age] -= moved
     @young[age] += moved

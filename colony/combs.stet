@@ -61,6 +61,7 @@ pub fn Combs.young_between(self, from: Count, to: Count) -> Count {
 pub spec fn Combs.honey(self) -> Int { @bars.sum(comb => comb.honey_mg) }
 pub spec fn Combs.pollen(self) -> Int { @bars.sum(comb => comb.pollen_mg) }
 pub spec fn Combs.cells(self) -> Int { @bars.sum(comb => comb.cells) }
+pub spec fn Combs.room(self) -> Int { @bars.sum(comb => comb.room()) }
 
 pub spec fn Combs.younger_than(self, age: Int) -> Int { @bars.sum(comb => comb.younger_than(age)) }
 
@@ -77,6 +78,14 @@ pub spec fn Combs.has_young_of(self, other: Combs) -> Bool {
 pub proof fn older_young_add_to_the_count(combs: Combs, from: Int, to: Int) {
   require from <= to
   claim 0 <= combs.younger_than(from) <= combs.younger_than(to)
+}
+
+pub proof fn no_young_means_none_on_any_comb(combs: Combs) {
+  claim if combs.younger_than(combs.growing_days) == 0 {
+    every comb in combs.bars {
+      every count in comb.young { count == 0 }
+    }
+  }
 }
 
 pub proof fn same_young_count_the_same(combs: Combs, other: Combs, age: Int) {
@@ -201,9 +210,27 @@ pub fn Combs.lay(edit self, eggs: Count) -> Count {
 // Puts young that are listed by age into the combs, from the entrance backward and oldest first.
 pub fn Combs.place_young(edit self, by_age: [Count]) -> Count {
   require by_age.size == @growing_days
+  claim result == min(by_age.sum(), (old self).room())
+  claim if result == by_age.sum() {
+    every age in 0..=@growing_days {
+      @younger_than(age) == (old self).younger_than(age) + by_age[..age].sum()
+    }
+  }
+
+  claim @has_food_of(old self) and @cells() == (old self).cells()
 
   var waiting = copy by_age, placed: Count = 0
-  for edit comb in @bars { placed += comb.place_young(edit waiting) }
+  for bar, edit comb in @bars {
+    invariant waiting.size == by_age.size and waiting.sum() + placed == by_age.sum()
+    invariant placed == min(by_age.sum(), (old @bars)[..bar].sum(each => each.room()))
+    invariant every age in 0..=@growing_days {
+      @younger_than(age) + waiting[..age].sum()
+        == (old self).younger_than(age) + by_age[..age].sum()
+    }
+
+    placed += comb.place_young(edit waiting)
+  }
+
   placed
 }
 
