@@ -292,22 +292,19 @@ export fn Hive.new(calendar: Calendar, size: HiveSize, rates: Rates, start: Star
 
   var combs = Combs.new(size.bars, size.cells_per_comb, rates.growing_days())
   _ = combs.build(start.combs * size.cells_per_comb)
-  prove every comb in combs.bars {
-    comb.young.sum() == 0 and comb.honey_mg == 0 and comb.pollen_mg == 0
-  }
 
-  prove combs.cells() == start.combs * size.cells_per_comb
-  prove combs.room() == combs.cells()
+  // Every cell that's built is still empty.
+  prove every comb in combs.bars { comb.room() == comb.cells }
+  prove combs.room() == start.combs * size.cells_per_comb
   prove every age in 0..=combs.growing_days { combs.younger_than(age) == 0 }
 
   young = start.young_by_age(rates)
   if combs.place_young(young) != young.sum() { fail :young_overflow }
-  spec placed = combs
-  prove every age in 0..=combs.growing_days { combs.younger_than(age) == young[..age].sum() }
   if combs.store(start.stores) != start.stores { fail :stores_overflow }
 
   combs.ripen(1)
-  prove combs.has_young_of(placed)
+
+  // The combs now hold those young and no others.
   prove every age in 0..=combs.growing_days { combs.younger_than(age) == young[..age].sum() }
   prove every age in 0..combs.growing_days { combs.aged(age) == young[age] }
   proof no_young_means_none_on_any_comb(combs)

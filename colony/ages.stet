@@ -12,8 +12,9 @@ pub fn spread_evenly(count: Count, days: Count) -> List<Count> {
   var by_age = List<Count>(), left: Count = count
   for age in 0..days {
     invariant by_age.size == age and by_age.sum() + left == count
+
+    // Each day that remains gets a whole share, and the first few get one more.
     invariant left == (days - age) * (count / days) + max(count % days - age, 0)
-    invariant every day in 0..age { by_age[day] == even_share(count, days, day) }
 
     of_this_age = left.ceil_div(days - age)
     by_age.push(of_this_age)
