@@ -3,7 +3,7 @@ import ./colony/calendar { Bloom, Calendar }
 import ./colony/rates { Rates }
 import ./colony/units { Food }
 import ./hive { Bees, Hive, HiveSize, Population, Question, Start, Young }
-import ./samples { callers_calendar, draw_setup, live }
+import ./samples { callers_calendar, callers_colony, draw_setup, live }
 
 const kg = 1_000_000
 
@@ -83,6 +83,23 @@ test "a hive that has young is told to leave more" {
 
   without = Hive.new(callers_calendar(), HiveSize {}, Rates {}, bare).recommend(one_harvest)
   expect without.recommended?.leave_mg == 2 * kg
+}
+
+// README.md gives these figures.
+test "the caller's colony, entered afresh, gets its own advice only if its young are entered too" {
+  var real = callers_colony()
+  _ = live(edit real, 165 - 60)
+  (bees, advice) = (real.population(), real.recommend(one_harvest))
+  expect advice.recommended?.leave_mg == 5 * kg
+  expect advice.amounts[1].outcomes[0].gone_ppm == 679_104
+
+  bare = Start { day: 165, adults: bees.adults, combs: 24, stores: real.stores() }
+  (start, leave_mg) = each(
+    (bare, kg),
+    (Start { ..bare, eggs: bees.eggs, larvae: bees.larvae, pupae: bees.pupae }, 5 * kg),
+  )
+  entered = Hive.new(callers_calendar(), HiveSize {}, Rates {}, start)
+  expect entered.recommend(one_harvest).recommended?.leave_mg == leave_mg
 }
 
 test "young that don't fit in the starting combs are refused, and none is dropped" {
