@@ -136,11 +136,49 @@ Weights are in milligrams, chances in parts per million, and days of the year ru
 
 The same inputs always give the same answers. The library follows a colony that stays, and works out the chance that it would have left. NOTES.md has the model's other rules.
 
+## Start from a hive that you've just opened
+
+Give the eggs, larvae and pupae that you found, along with the adults, combs and stores. Each is from 0 to 1,000,000, and is 0 if you don't give it, which suits a swarm that's moving in.
+
+```rust
+use stet_hive::{Bloom, Calendar, Food, Hive, HiveSize, Rates, Start};
+
+fn main() -> Result<(), Box<dyn std::error::Error>> {
+    let calendar = Calendar::new(&[Bloom {
+        plant: "weeds".into(),
+        first_day: 1,
+        peak_day: 120,
+        last_day: 365,
+        honey_mg: 200_000,
+        pollen_mg: 50_000,
+    }])?;
+    let start = Start {
+        day: 165,
+        adults: 7900,
+        combs: 24,
+        stores: Food { honey_mg: 45_000_000, pollen_mg: 150_000 },
+        eggs: 1600,
+        larvae: 2000,
+        pupae: 800,
+    };
+    let hive = Hive::new(&calendar, &HiveSize::with_defaults(), &Rates::with_defaults(), &start)?;
+    println!("{:?}, ripe {:?}", hive.population()?, hive.ripe_bars()?);
+    Ok(())
+}
+```
+
+The young of each stage are spread evenly over that stage's days, with any odd ones among the youngest. Those are their ages on the evening before the first day, so the oldest pupae emerge on that day. They fill the combs from the entrance backward, oldest first, with pollen beside them and honey at the back. From then on they're like any other young. If the young don't fit in the combs, the start is refused with `YoungOverflow`, and if the food doesn't fit beside them, with `StoresOverflow`.
+
+The young matter to the advice. For one harvest on day 165 of its second year, the caller's colony is told to leave 5 kg, and so it is when it's entered afresh with its young. Entered without them, it's told to leave 1 kg, which gives the real colony a risk of 68%.
+
+**A start has limits.** The adults' ages are still spread evenly, the honey is all sealed, and the queen is laying. So a colony that has just swarmed is only roughly described.
+
 ## What's proved
 
 For every calendar, hive size and set of rates, and every call that returns:
 
-- **No bee from nowhere.** A colony starts with the adults that you gave it, and no young. It gains adults only from young that have lived every day of the egg, larva and pupa stages, and young only from the eggs that a day reports. Each bee is counted once, in its stage.
+- **No bee from nowhere.** A colony starts with just the adults, eggs, larvae and pupae that you gave it. After that it gains adults only from young that have reached the end of the pupa stage, a day at a time, and young only from the eggs that a day reports. Each bee is counted once, in its stage.
+- **No early emergence.** The starting young of each stage are spread evenly over its days, with any odd ones among the youngest, so none emerges before it has lived the rest of its days as young. If you give none, no comb starts with any. A start is refused for its young only if they outnumber its cells.
 - **The unfed don't live on.** The day's meal covers every adult and larva that survives it, and each larva had a nurse. Adults die only of age, of hunger or in the field. While honey and adults last, larvae die only for lack of pollen or nurses.
 - **One thing to a cell.** A comb's young, pollen, honey and empty cells add up to the cells that it has, and its view shows what it holds.
 - **The young are never harvested.** A comb with any young is never listed as ripe, recommended or cut. A harvest cuts the named combs and no others, and a refused one changes nothing. `ripe_bars`, `combs` and each day's report show exactly the combs that are ripe by your `ripe_percent`.
@@ -187,4 +225,4 @@ The caller's pooling is tested on thousands of drawn sets of notes: that it agre
 | risk.stet | The proof that less honey doesn't make a day safer |
 | colony/ | The calendar, lean spells, the combs, the adults, and the rules that they follow |
 | hosts/rust/ | The caller and its tests, which test/hosts.sh builds and runs |
-| test/readme.sh | Runs this page's commands and its example program in a fresh copy, beginning with the release |
+| test/readme.sh | Runs this page's commands and its example programs in a fresh copy, beginning with the release |

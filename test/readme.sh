@@ -12,7 +12,7 @@ fail() {
   exit 1
 }
 
-# Outside the example program, an indented line is a command, or a line that the last one prints.
+# Outside the example programs, an indented line is a command, or a line that the last one prints.
 sed -n '/^```rust$/,/^```$/d; s/^    //p' README.md > shown
 while IFS= read -r line; do
   case $line in
@@ -25,9 +25,9 @@ cargo run --quiet --manifest-path hosts/rust/Cargo.toml -- hosts/rust/notes.csv 
   --harvest 165,345 --lean 346-110:25 > printed
 test "$(tail -n 1 printed)" = "Leave 17 kg." || fail "the caller doesn't end with 17 kg"
 
-# The example program gets a crate of its own, with the dependency that README.md gives.
-mkdir src
-sed -n '/^```rust$/,/^```$/{/^```/!p;}' README.md > src/main.rs
+# The example programs get a crate of their own, with the dependency that README.md gives.
+mkdir -p src/bin
+awk '/^```$/ { file = "" } file { print > file } /^```rust$/ { file = "src/bin/line_" NR ".rs" }' README.md
 cat > Cargo.toml << END
 [package]
 name = "example"
@@ -37,5 +37,8 @@ edition = "2021"
 [dependencies]
 $(grep -o 'stet_hive = {[^}]*}' README.md)
 END
-cargo run --quiet > printed || fail "the example program failed"
+for example in src/bin/*.rs; do
+  name=$(basename "$example" .rs)
+  cargo run --quiet --bin "$name" > printed || fail "the example program at $name failed"
+done
 cargo doc --quiet || fail "cargo doc failed"
