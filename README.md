@@ -178,7 +178,7 @@ The young matter to the advice. For one harvest on day 165 of its second year, t
 For every calendar, hive size and set of rates, and every call that returns:
 
 - **No bee from nowhere.** A colony starts with just the adults, eggs, larvae and pupae that you gave it. After that it gains adults only from young that have reached the end of the pupa stage, a day at a time, and young only from the eggs that a day reports. Each bee is counted once, in its stage.
-- **No early emergence.** The starting young of each stage are spread evenly over its days, with any odd ones among the youngest, so none emerges before it has lived the rest of its days as young. If you give none, no comb starts with any. A start is refused for its young only if they outnumber its cells.
+- **No early emergence.** The starting young of each stage are spread evenly over its days, with any odd ones among the youngest, so none emerges before it has lived the rest of its days as young. If you give none, no comb starts with any. `YoungOverflow` comes just when they outnumber the cells of combs that fit the hive.
 - **The unfed don't live on.** The day's meal covers every adult and larva that survives it, and each larva had a nurse. Adults die only of age, of hunger or in the field. While honey and adults last, larvae die only for lack of pollen or nurses.
 - **One thing to a cell.** A comb's young, pollen, honey and empty cells add up to the cells that it has, and its view shows what it holds.
 - **The young are never harvested.** A comb with any young is never listed as ripe, recommended or cut. A harvest cuts the named combs and no others, and a refused one changes nothing. `ripe_bars`, `combs` and each day's report show exactly the combs that are ripe by your `ripe_percent`.
@@ -204,6 +204,7 @@ Outside those limits it can be false, since honey takes up room, and a fuller hi
 
 - How a bloom's yield climbs and falls, and which plants are named on a day.
 - That as many bees build as can be kept at work, how the jobs are shared while they do, and how much comb they want. How many eggs are laid in a full hive or on the day of a swarm, and which cells the young and the food go in.
+- That a start whose food fits beside its young is accepted, and that one with no young gets the same answers as before young could be given.
 - How the adults' ages are kept and how long one lives, how many larvae die when the honey runs out, and how fast honey is sealed.
 - When queen cells appear, how long their warning and the wait for a new queen last, and how many bees a swarm takes.
 - The order in which advice picks combs, and the unsealed honey in a harvest.
