@@ -175,40 +175,50 @@ The young matter to the advice. For one harvest on day 165 of its second year, t
 
 ## What's proved
 
-For every calendar, hive size and set of rates, and every call that returns:
+These hold for every calendar, hive size and set of rates, in every call to the library that returns. Some of them share the limits under "What the proofs leave out".
 
 - **No bee from nowhere.** A colony starts with just the adults, eggs, larvae and pupae that you gave it. After that it gains adults only from young that have reached the end of the pupa stage, a day at a time, and young only from the eggs that a day reports. Each bee is counted once, in its stage.
-- **No early emergence.** The starting young of each stage are spread evenly over its days, with any odd ones among the youngest, so none emerges before it has lived the rest of its days as young. If you give none, no comb starts with any. `YoungOverflow` comes just when they outnumber the cells of combs that fit the hive.
+- **No early emergence.** The starting young of each stage are spread evenly over its days, with any odd ones among the youngest, so none emerges before it has lived the rest of its days as young. If you give none, no comb starts with any.
+- **Too many young are refused.** If the starting combs fit the hive, you get `YoungOverflow` just when the young outnumber those combs' cells.
 - **The unfed don't live on.** The day's meal covers every adult and larva that survives it, and each larva had a nurse. Adults die only of age, of hunger or in the field. While honey and adults last, larvae die only for lack of pollen or nurses.
 - **One thing to a cell.** A comb's young, pollen, honey and empty cells add up to the cells that it has, and its view shows what it holds.
 - **The young are never harvested.** A comb with any young is never listed as ripe, recommended or cut. A harvest cuts the named combs and no others, and a refused one changes nothing. `ripe_bars`, `combs` and each day's report show exactly the combs that are ripe by your `ripe_percent`.
 - **What you ask to leave is left.** An advised harvest never takes the honey below your amount, and passes over a ripe comb only if it would. `harvest_leaving` does just what the advice said.
 - **No food from nowhere.** The stores change by exactly what each day and harvest reports, and a trial's honey adds up in the same way. No more is gathered than the foragers can carry or the calendar offers, and it offers no more than the peaks of the blooms that are in flower. On a day with no swarm, food is wasted only if no cell is left empty.
-- **Cut wax is paid for.** A harvest counts every cell that it cuts, and quotes the same honey for each as the bees pay to build one. Those cells are shown as still to rebuild until as many have been built. The bees build no more than the builders and the day's spare nectar allow.
+- **Cut wax is paid for.** A harvest prices every cell that it cuts at the honey that the bees pay to build one. Those cells are shown as still to rebuild until as many have been built. The bees build no more than the builders and the day's spare nectar allow.
 - **Builders don't stand idle.** No bee builds on a day when the honey runs out, and the builders' wax all goes into comb, to within one cell and one bee's work.
-- **No swarm without a warning.** A swarm leaves only on the day after queen cells were shown as due, and never on a day when young died. It has at least one bee, and takes 30 mg of honey for each, or all that there is.
-- **No risk without a warning.** A day with any chance of departure has a sign other than dwindling, and a trial with any has such a day. The chance and those signs follow from the bees, stores and flow that the day reports, from whether the honey ran out, and from the upset of recent cuts. A cut never lessens that upset. A colony counts on a good flow lasting, so one with empty combs may show no sign.
+- **No swarm without a warning.** A swarm leaves only if the day before showed queen cells with at most a day to go, and never on a day when young died. It has at least one bee, and takes 30 mg of honey for each, or all that there is.
+- **No risk without a warning.** A day with any chance of departure shows a sign other than dwindling, and a trial with any risk has such a day. The chance and those signs come from the day's bees, stores and flow, from whether the honey ran out, and from how upset the bees are by recent cuts. A cut never calms them.
 - **No death of old age without a warning.** If adults live two days or more, and old age alone empties the hive, then the day before showed dwindling. It can't happen on a colony's first day. A day shows that sign just when it ends with adults, and each one's age is at least half of your `adult_days`. The chance of departure doesn't depend on it.
 - **Less honey doesn't make a day safer, where there's room.** If two hives differ only in their honey and each lives a day, the one with less never reports a lower chance of departure. This covers a day on which neither has builders or sends a swarm, and the fuller one ends with an empty cell.
-- **The figures are lived.** A trial's days, visits, honey cut and risk are what `harvest_leaving` and `live_day` give if you call them day by day, with each day's forage, and count the risk from today. So is each risk and weight in a recommendation, for each amount and future and for no harvest, and so are its visits. Those are for one visit on each harvest day, and end 365 days from the morning of the last.
-- **The recommendation is safe.** The amounts tried are every step from 0 up to the largest. The recommended one, and each larger one, has a risk within your limit in the ordinary future and in each spell. It's the least such amount, and there's none only if the last one tried is unsafe.
+- **The figures are lived.** A trial's days, visits, honey cut and risk are what you'd get by calling `harvest_leaving` and `live_day` yourself, with each day's forage, and counting the risk from today. So are a recommendation's risks, weights and visits. It makes one visit on each harvest day, and follows the colony for 365 days from the morning of the last.
+- **The recommendation is safe, for the days that it follows.** It tries every step from 0 up to the largest amount. The recommended amount, and each larger one tried, has a risk within your limit in the ordinary future and in each spell. It's the least such amount, and there's none only if the largest one tried is unsafe.
 - **A lean spell only takes away.** On its days, the offer is its percent of the calendar's, rounded down, and on any other it's the calendar's own. Each day before it begins has the same report as with no spell.
+
+### What the proofs leave out
+
+- **Anything after the last day followed.** A recommendation doesn't wait for a spell to end, and doesn't tell you if it hasn't. With `--harvest 60 --lean 331-86:0`, the caller says to leave 13 kg, at a risk of 0.9%. It follows the colony for a year, and the colony dies two days after that, still in the spell. Compare your spells with the answer's `day_count`, and use `try_plan_in_spell` to look further.
+- **Other dangers.** The risk comes only from low stores, recent cuts and having no adults. A colony counts on a good flow lasting, so one with no honey may show no sign and no risk. A tiny colony may show none either.
+- **How the risk adds up.** It's proved that the risk over many days is at least that of the worst day. The exact total, and how much and how long a cut upsets the bees, are only tested.
+- **The adults' ages.** The rules about old age take each adult's age as the hive has it. That the hive keeps those ages right is only tested.
 
 ### Where "less honey is never safer" stops
 
-Outside those limits it can be false, since honey takes up room, and a fuller hive builds, lays and swarms differently. With one comb, 10,000 bees and slow foragers (`forager_honey_mg: 20`), 0.1 kg of honey gives no risk on a day with 0.2 kg of nectar, but 0.6 kg gives 0.18%, because foragers turn to building.
+On a day with builders, a swarm or no empty cell, less honey can be safer. Honey takes up room, and a fuller hive builds, lays and swarms differently. With one comb, 10,000 bees and slow foragers (`forager_honey_mg: 20`), 0.1 kg of honey gives no risk on a day with 0.2 kg of nectar, but 0.6 kg gives 0.18%, because foragers turn to building.
 
-**It doesn't hold of a trial's risk.** Leaving less also cuts more comb, and the colony grows differently from then on. One of the tests' colonies has a 75% chance of leaving in a year if 2 kg is left, and 77% if 4 kg is. The gap can be wide: on other days it has 26% for 10 kg, and 58% for 11 kg. Combs are cut whole, so up to a comb more is left than you asked, and there the plan for 10 kg happens to leave more. That's why `recommend` wants every larger amount to be safe too. Each visit's `left` says what really stayed.
+**The rule doesn't hold of a trial's risk.** Leaving less also cuts more comb, and the colony grows differently from then on. One of the tests' colonies has a 75% chance of leaving in a year if 2 kg is left, and 77% if 4 kg is. The gap can be wide: on other days it has 26% for 10 kg, and 58% for 11 kg. Combs are cut whole, so up to a comb more is left than you asked, and there the plan for 10 kg happens to leave more. That's why `recommend` wants every larger amount to be safe too. Each visit's `left` says what really stayed.
 
 ## What's only tested
+
+Besides those named above:
 
 - How a bloom's yield climbs and falls, and which plants are named on a day.
 - That as many bees build as can be kept at work, how the jobs are shared while they do, and how much comb they want. How many eggs are laid in a full hive or on the day of a swarm, and which cells the young and the food go in.
 - That a start whose food fits beside its young is accepted, and that one with no young gets the same answers as before young could be given.
-- How the adults' ages are kept and how long one lives, how many larvae die when the honey runs out, and how fast honey is sealed.
+- How long an adult lives, how many larvae die when the honey runs out, and how fast honey is sealed.
 - When queen cells appear, how long their warning and the wait for a new queen last, and how many bees a swarm takes.
 - The order in which advice picks combs, and the unsealed honey in a harvest.
-- How much a cut upsets the bees, how soon they settle, just how the days' chances combine, and the order of a day's signs.
+- The order of a day's signs.
 - That the order of a plan or of harvest days doesn't matter. A trial's expected honey, swarms and lowest stores.
 - The Rust caller, with its options and how it shows a recommendation.
 
