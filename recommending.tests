@@ -67,6 +67,12 @@ test "the risk with no harvest shows when harvesting isn't to blame" {
   expect answer.recommended is none and answer.unharvested_ppm == [0, 1_000_000]
 }
 
+test "a spell that kills the colony over a year after the harvest isn't called safe" {
+  answer = ask(Question { ..usual, harvest_days: [60], spells: [lean_spell(331, 86, 0)] })
+  expect answer.recommended is none and answer.day_count == 756
+  expect risks(answer, 13)[1] == 1_000_000 and answer.unharvested_ppm == [0, 1_000_000]
+}
+
 test "a harvest today is made at once, and yesterday's is a year off" {
   (day, risk_ppm, day_count) = each((60, 21_935, 365), (59, 36_397, 729))
   answer = ask(Question { ..usual, harvest_days: [day], step_mg: 5 * kg })

@@ -3,7 +3,7 @@ import ./colony/calendar { Bloom, Calendar }
 import ./colony/rates { Rates }
 import ./colony/units { Food }
 import ./hive { Bees, Hive, HiveSize, Population, Question, Start, Young }
-import ./samples { callers_calendar, callers_colony, draw_setup, live }
+import ./samples { callers_calendar, callers_colony, draw_setup, lean_spell, live }
 
 const kg = 1_000_000
 
@@ -83,6 +83,20 @@ test "a hive that has young is told to leave more" {
 
   without = Hive.new(callers_calendar(), HiveSize {}, Rates {}, bare).recommend(one_harvest)
   expect without.recommended?.leave_mg == 2 * kg
+}
+
+test "a spell that's a year off is followed to its end, and for a year from there" {
+  stores = Food { honey_mg: 45 * kg, pollen_mg: 150_000 }
+  start = Start { day: 165, adults: 7900, combs: 24, stores, eggs: 1600, larvae: 2000, pupae: 800 }
+  hive = Hive.new(callers_calendar(), HiveSize {}, Rates {}, start)
+
+  fatal = hive.recommend(Question { ..one_harvest, spells: [lean_spell(164, 300, 0)] })
+  expect fatal.recommended is none and fatal.day_count == 865
+
+  harmless = hive.recommend(Question { ..one_harvest, spells: [lean_spell(164, 300, 100)] })
+  expect harmless.recommended?.leave_mg == 4 * kg and harmless.day_count == 865
+  expect harmless.amounts[4].outcomes.map(outcome => outcome.gone_ppm) == [71_217, 71_217]
+  expect hive.recommend(one_harvest).day_count == 365
 }
 
 // README.md gives these figures.

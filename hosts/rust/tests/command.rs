@@ -126,6 +126,12 @@ fn answer(options: &str) -> String {
     String::from_utf8(output.stdout).unwrap()
 }
 
+/// Returns the risk of leaving this amount, in each future.
+fn risks(answer: &str, leave_kg: i64) -> Vec<String> {
+    let (_, table) = answer.split_once("How much to leave").unwrap();
+    row(table, &leave_kg.to_string()).split(' ').step_by(2).map(String::from).collect()
+}
+
 #[test]
 fn the_last_line_says_how_much_to_leave() {
     for (options, last_line) in [
@@ -164,6 +170,29 @@ fn each_amount_is_shown_in_each_future() {
 #[test]
 fn the_risk_with_no_harvest_is_shown() {
     assert_eq!(row(&answer("--harvest 165,345 --lean 233-365:0"), "no harvest"), "0.0% 0.0 100.0%* 0.0");
+}
+
+#[test]
+fn a_fatal_spell_is_not_called_safe() {
+    let text = answer("--harvest 60 --lean 331-86:0");
+    assert_eq!(text.lines().last(), Some("No amount is safe enough."));
+    assert!(text.contains("for 756 days"));
+    assert_eq!(risks(&text, 13), ["0.9%", "100.0%*"]);
+    assert_eq!(row(&text, "no harvest"), "0.0% 0.0 100.0%* 0.0");
+}
+
+#[test]
+fn the_colony_is_followed_for_a_year_from_the_last_visit_or_the_end_of_a_spell() {
+    for (options, day_count, last_line) in [
+        ("--harvest 165,345 --lean 346-110:25", 780, "Leave 17 kg."),
+        ("--harvest 165", 470, "Leave 5 kg."),
+        ("--harvest 165 --lean 100-165:50", 470, "Leave 5 kg."),
+        ("--harvest 165 --lean 100-166:50", 471, "Leave 5 kg."),
+    ] {
+        let text = answer(options);
+        assert!(text.contains(&format!("for {day_count} days")), "{options}");
+        assert_eq!(text.lines().last(), Some(last_line), "{options}");
+    }
 }
 
 #[test]
