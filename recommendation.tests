@@ -17,17 +17,42 @@ fn offering(day: DayOfYear, offer: Food, percent: Int) -> Calendar {
   ])
 }
 
-data Lived { outcome: Outcome, visits: List<Visited>, day_count: Int }
+// Turns the calendar's pages until each visit is made and each spell is over, and a year has passed
+// since the morning of the last day that had either.
+fn days_to_follow(first_day: Int, question: Question) -> Int {
+  var waiting = copy question.harvest_days[..], coming = copy question.spells[..]
+  var under_way = List<LeanSpell>(), today = first_day, day_count = 0, year_so_far = 0
+  while not waiting.is_empty() or not coming.is_empty() or year_so_far < 365 {
+    under_way.append(coming.filter(spell => spell.first_day == today))
+    if waiting.has(today) or not under_way.is_empty() { year_so_far = 0 }
+
+    waiting.retain(day => day != today)
+    coming.retain(spell => spell.first_day != today)
+    under_way.retain(spell => spell.last_day != today)
+    today = today % 365 + 1
+    day_count += 1
+    year_so_far += 1
+  }
+
+  day_count
+}
+
+data Lived { outcome: Outcome, visits: List<Visited> }
 
 // With no amount to leave, the keeper comes on the same days and cuts nothing.
-fn live_by_hand(start: Hive, days: [DayOfYear], leave_mg: Mg?, spell: LeanSpell?) -> Lived {
+fn live_by_hand(
+  start: Hive,
+  days: [DayOfYear],
+  day_count: Int,
+  leave_mg: Mg?,
+  spell: LeanSpell?,
+) -> Lived {
   var hive = copy start, waiting = copy days, coming = spell, visits = List<Visited>()
-  var is_lean = false, stays_ppm = 1_000_000, day_count = 0, since_visit = 0
-  while not waiting.is_empty() or since_visit < 365 {
+  var is_lean = false, stays_ppm = 1_000_000
+  for _ in 0..day_count {
     today = hive.today()
     if waiting.has(today) {
       waiting.retain(day => day != today)
-      since_visit = 0
       if leave_mg is some(mg) {
         harvest = hive.harvest_leaving(mg)
         visits.push(Visited { visit: Visit { day: today, leave_mg: mg }, harvest })
@@ -42,8 +67,6 @@ fn live_by_hand(start: Hive, days: [DayOfYear], leave_mg: Mg?, spell: LeanSpell?
     }
 
     stays_ppm = stays_ppm * (1_000_000 - hive.live_day().departure.chance_ppm) / 1_000_000
-    day_count += 1
-    since_visit += 1
     if is_lean and coming?.last_day == today {
       is_lean = false
       coming = none
@@ -52,16 +75,17 @@ fn live_by_hand(start: Hive, days: [DayOfYear], leave_mg: Mg?, spell: LeanSpell?
   }
 
   harvested_mg = visits.sum(made => made.harvest.taken.honey_mg)
-  Lived { outcome: Outcome { gone_ppm: 1_000_000 - stays_ppm, harvested_mg }, visits, day_count }
+  Lived { outcome: Outcome { gone_ppm: 1_000_000 - stays_ppm, harvested_mg }, visits }
 }
 
 fn recommend_by_hand(hive: Hive, question: Question) -> Recommendation {
   days = question.harvest_days
+  day_count = days_to_follow(hive.today(), question)
   var amounts = List<Amount>(), recommended: Recommended? = none, leave_mg = 0
   while leave_mg <= question.largest_mg {
-    ordinary = live_by_hand(hive, days, leave_mg, none)
+    ordinary = live_by_hand(hive, days, day_count, leave_mg, none)
     outcomes = [ordinary.outcome]
-      + question.spells.map(spell => live_by_hand(hive, days, leave_mg, spell).outcome)
+      + question.spells.map(spell => live_by_hand(hive, days, day_count, leave_mg, spell).outcome)
     is_safe = not outcomes.any(outcome => outcome.gone_ppm > question.limit_ppm)
     if not is_safe {
       recommended = none
@@ -73,10 +97,11 @@ fn recommend_by_hand(hive: Hive, question: Question) -> Recommendation {
     leave_mg += question.step_mg
   }
 
-  untouched = live_by_hand(hive, days, none, none)
-  unharvested_ppm = [untouched.outcome.gone_ppm]
-    + question.spells.map(spell => live_by_hand(hive, days, none, spell).outcome.gone_ppm)
-  Recommendation { recommended, amounts, unharvested_ppm, day_count: untouched.day_count }
+  untouched = live_by_hand(hive, days, day_count, none, none)
+  unharvested_ppm = [untouched.outcome.gone_ppm] + question.spells.map(
+    spell => live_by_hand(hive, days, day_count, none, spell).outcome.gone_ppm
+  )
+  Recommendation { recommended, amounts, unharvested_ppm, day_count }
 }
 
 // Half of the days are next to today, where a slip of one day matters most.
