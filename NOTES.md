@@ -48,7 +48,7 @@
 - A lean spell begins the next time its first day comes, today included, and runs through its last day, once. So one whose first day was yesterday is a year off. It may cross the new year, and lasts one day if its first and last days are equal.
 - On a spell's days, the honey and the pollen on offer are each its percent of the calendar's total, rounded down to a milligram. The bees get no forewarning, and follow their usual rules.
 - A recommendation takes 1 to 12 harvest days, a limit on the risk, up to four spells, a step of at least 1 mg and a largest amount. It tries 0, one step, two steps and so on, not beyond the largest, and refuses more than 101 amounts. Asking changes nothing in the hive.
-- Each amount is tried in the ordinary future, and in each spell by itself. Each harvest day is visited once, the next time it comes, today included, and the advised combs are cut. The days' order and repeats don't matter, though repeats count toward the 12. The colony is followed for 365 days from the morning of the last visit, and risk counts from today.
+- Each amount is tried in the ordinary future, and in each spell by itself. Each harvest day is visited once, the next time it comes, today included, and the advised combs are cut. The days' order and repeats don't matter, though repeats count toward the 12. The colony is followed for 365 days from the morning of the last visit, or of any spell's last day, whichever is latest. Every future is followed for those same days, with or without a harvest, and risk counts from today.
 - An amount is safe if its risk is at or under the limit in every future. The least amount that's safe along with every larger one tried is recommended. If there's none, that's an answer and no error.
 - With `--harvest`, the caller prints the first year as usual, and then a recommendation in place of its table of plans, trying whole kilograms from 0 to 48. It rounds risks up, so that none over the limit looks within it.
 - A bad option, a second `--harvest` or `--risk`, or another option without `--harvest` gives a message, no output and exit code 2.

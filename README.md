@@ -30,7 +30,7 @@ That table's days are fixed, and suit the sample notes: the swarm moves in on 1 
 | `--risk 10` | The greatest chance of losing the colony that you accept, as a whole percent. It's 10 by default |
 | `--lean 346-110:25` | A lean spell, in which days 346 to 110 offer 25% of their honey and pollen. Give up to four |
 
-In place of the table of plans, the caller tries leaving each whole kilogram from 0 to 48, in the ordinary future and in each spell by itself. It follows the colony until a year after the last visit. These are some of its lines, where `*` marks a risk over the limit:
+In place of the table of plans, the caller tries leaving each whole kilogram from 0 to 48, in the ordinary future and in each spell by itself. It follows the colony until a year after the last visit, or after the last day of any spell if that's later. Every future gets those same days, so naming a late spell can raise the ordinary risk too. These are some of its lines, where `*` marks a risk over the limit:
 
                         ordinary    346-110 at 25%
       leave kg      risk  cut kg      risk  cut kg
@@ -119,7 +119,7 @@ fn main() -> Result<(), Box<dyn std::error::Error>> {
 }
 ```
 
-A recommendation lives up to 729 days for each amount and future. The largest takes about a second for the default hive, and about three minutes for 200 bars with every stage of the young at 365 days.
+A recommendation lives up to 1,093 days for each amount and future. The largest takes about two seconds for the default hive, and several minutes for 200 bars with every stage of the young at 365 days.
 
 Weights are in milligrams, chances in parts per million, and days of the year run from 1 to 365. Nectar is weighed as the honey that it will make. Bar 0 is by the entrance. `cargo doc` describes each field and its range.
 
@@ -191,13 +191,14 @@ These hold for every calendar, hive size and set of rates, in every call to the 
 - **No risk without a warning.** A day with any chance of departure shows a sign other than dwindling, and a trial with any risk has such a day. The chance and those signs come from the day's bees, stores and flow, from whether the honey ran out, and from how upset the bees are by recent cuts. A cut never calms them.
 - **No death of old age without a warning.** If adults live two days or more, and old age alone empties the hive, then the day before showed dwindling. It can't happen on a colony's first day. A day shows that sign just when it ends with adults, and each one's age is at least half of your `adult_days`. The chance of departure doesn't depend on it.
 - **Less honey doesn't make a day safer, where there's room.** If two hives differ only in their honey and each lives a day, the one with less never reports a lower chance of departure. This covers a day on which neither has builders or sends a swarm, and the fuller one ends with an empty cell.
-- **The figures are lived.** A trial's days, visits, honey cut and risk are what you'd get by calling `harvest_leaving` and `live_day` yourself, with each day's forage, and counting the risk from today. So are a recommendation's risks, weights and visits. It makes one visit on each harvest day, and follows the colony for 365 days from the morning of the last.
+- **The figures are lived.** A trial's days, visits, honey cut and risk are what you'd get by calling `harvest_leaving` and `live_day` yourself, with each day's forage, and counting the risk from today. So are a recommendation's risks, weights and visits. It makes one visit on each harvest day, and follows the colony for 365 days from the morning of the last visit, or of any spell's last day, whichever is latest.
+- **No spell is cut short.** A recommendation's risks cover every day of each spell that you named, and a year from its last morning.
 - **The recommendation is safe, for the days that it follows.** It tries every step from 0 up to the largest amount. The recommended amount, and each larger one tried, has a risk within your limit in the ordinary future and in each spell. It's the least such amount, and there's none only if the largest one tried is unsafe.
 - **A lean spell only takes away.** On its days, the offer is its percent of the calendar's, rounded down, and on any other it's the calendar's own. Each day before it begins has the same report as with no spell.
 
 ### What the proofs leave out
 
-- **Anything after the last day followed.** A recommendation doesn't wait for a spell to end, and doesn't tell you if it hasn't. With `--harvest 60 --lean 331-86:0`, the caller says to leave 13 kg, at a risk of 0.9%. It follows the colony for a year, and the colony dies two days after that, still in the spell. Compare your spells with the answer's `day_count`, and use `try_plan_in_spell` to look further.
+- **Anything after the last day followed.** The answer's `day_count` says how far a recommendation looked. A colony may be weak or dwindling by then, and the answer doesn't show it. Use `try_plan` or `try_plan_in_spell` to look further, though those repeat their visits every year.
 - **Other dangers.** The risk comes only from low stores, recent cuts and having no adults. A colony counts on a good flow lasting, so one with no honey may show no sign and no risk. A tiny colony may show none either.
 - **How the risk adds up.** It's proved that the risk over many days is at least that of the worst day. The exact total, and how much and how long a cut upsets the bees, are only tested.
 - **The adults' ages.** The rules about old age take each adult's age as the hive has it. That the hive keeps those ages right is only tested.

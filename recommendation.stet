@@ -48,7 +48,8 @@ pub data Recommendation {
   amounts: List<Amount>,
   // Each future's risk over the same days with no harvest, in the same order as the outcomes.
   unharvested_ppm: List<Ppm>,
-  // The days that the colony was followed for: up to the last visit, and 365 from its morning.
+  // The days that the colony was followed for, in every future: up to the last visit or the last
+  // day of any spell, whichever is latest, and 365 from that morning.
   day_count: TrialDays,
 }
 
@@ -141,11 +142,13 @@ fn Hive.outcome(self, plan: [Visit], day_count: TrialDays, spell: LeanSpell?) ->
   Outcome { gone_ppm: trial.gone_ppm, harvested_mg: trial.harvested_mg }
 }
 
-// The colony is followed for a year from the last visit, so that the dearth after it counts.
+// The colony is followed for a year from the last visit or the last lean day, so that the dearth
+// after it counts.
 fn Question.day_count(self, today: DayOfYear) -> TrialDays {
   claim @is_followed_for(result, today)
 
   waits = @harvest_days.map(day => days_until(today, day))
+    + @spells.map(spell => spell.ends_after(today) - 1)
   (waits.max() else panic("a question has a harvest day")) + days_in_year
 }
 
@@ -179,10 +182,18 @@ spec fn Amount.is_within(self, limit_ppm: Int) -> Bool {
 
 spec fn Question.spell_in(self, future: Int) -> LeanSpell? { @spells.get(future - 1) }
 
-// Whether these days end 365 after the morning of the last visit.
+// Whether the last 365 of these days begin with a visit or a spell's last day, and none comes
+// later.
 spec fn Question.is_followed_for(self, day_count: Int, today: Int) -> Bool {
-  (every day in @harvest_days { wait_for(day, today) + 365 <= day_count })
-    and any day in @harvest_days { wait_for(day, today) + 365 == day_count }
+  latest = day_count - 365
+  (every day in @harvest_days { wait_for(day, today) <= latest })
+    and (every spell in @spells { wait_for_last_day(spell, today) <= latest })
+    and ((any day in @harvest_days { wait_for(day, today) == latest })
+      or any spell in @spells { wait_for_last_day(spell, today) == latest })
+}
+
+spec fn wait_for_last_day(spell: LeanSpell, today: Int) -> Int {
+  wait_for(spell.first_day, today) + wait_for(spell.last_day, spell.first_day)
 }
 
 spec fn wait_for(day: Int, today: Int) -> Int {

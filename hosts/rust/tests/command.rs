@@ -196,9 +196,15 @@ fn the_colony_is_followed_for_a_year_from_the_last_visit_or_the_end_of_a_spell()
 }
 
 #[test]
+fn a_spell_that_outlasts_the_last_visit_has_its_own_risks() {
+    let text = answer("--harvest 165,345 --lean 346-110:25");
+    assert_eq!([16, 17].map(|kg| risks(&text, kg).remove(1)), ["11.9%*", "5.9%"]);
+}
+
+#[test]
 fn twelve_days_and_four_spells_are_accepted() {
-    let options = format!("--harvest 1,2,3,4,5,6,7,8,9,10,59,365{}", " --lean 1-365:100".repeat(4));
-    assert!(answer(&options).contains("for 729 days"));
+    let options = format!("--harvest 1,2,3,4,5,6,7,8,9,10,59,365{}", " --lean 59-58:100".repeat(4));
+    assert!(answer(&options).contains("for 1093 days"));
 }
 
 #[test]

@@ -247,14 +247,15 @@ fn the_largest_hive_raises_the_most_starting_young() {
 
 #[test]
 fn the_largest_hive_answers_the_largest_question() {
+    // Each spell is a year off, and a year long.
     let question = Question {
         harvest_days: (1..=12).map(|month| month * 30 + 5).collect(),
-        spells: [0, 25, 50, 99].map(|percent| LeanSpell { percent, ..SPELL }).into(),
+        spells: [0, 25, 50, 99].map(|percent| LeanSpell { first_day: 365, last_day: 364, percent }).into(),
         step_mg: 60 * KG,
         largest_mg: 6000 * KG,
         ..question()
     };
     let answer = largest_hive(5, 0).recommend(&question).unwrap();
-    assert_eq!((answer.amounts.len(), answer.unharvested_ppm.len(), answer.day_count), (101, 5, 729));
+    assert_eq!((answer.amounts.len(), answer.unharvested_ppm.len(), answer.day_count), (101, 5, 1093));
     assert!(answer.amounts[0].outcomes[0].harvested_mg > 0);
 }
