@@ -201,6 +201,36 @@ fn a_spell_that_outlasts_the_last_visit_has_its_own_risks() {
     assert_eq!([16, 17].map(|kg| risks(&text, kg).remove(1)), ["11.9%*", "5.9%"]);
 }
 
+/// Returns the lines after the answer's last blank one, and checks that no warning is anywhere else.
+fn ending(answer: &str) -> Vec<&str> {
+    let (tables, ending) = answer.rsplit_once("\n\n").unwrap();
+    assert!(!tables.contains("Warning"));
+    ending.lines().collect()
+}
+
+#[test]
+fn a_spell_that_is_over_before_the_first_harvest_gets_a_warning() {
+    let text = answer("--harvest 55 --lean 60-110:10");
+    assert_eq!(risks(&text, 3)[1], "7.7%");
+    assert_eq!(
+        ending(&text),
+        ["Warning: 60-110 at 10% is over before the first harvest, on day 55.", "Leave 3 kg."]
+    );
+
+    let text = answer("--harvest 345,165 --lean 100-164:50 --lean 100-165:50 --lean 200-250:50");
+    assert_eq!(
+        ending(&text).split_last().unwrap().1,
+        ["Warning: 100-164 at 50% is over before the first harvest, on day 165."]
+    );
+}
+
+#[test]
+fn a_spell_that_begins_before_day_60_is_next_year_and_gets_no_warning() {
+    let text = answer("--harvest 55 --lean 56-110:10");
+    assert_eq!(risks(&text, 3)[1], "29.5%*");
+    assert_eq!(ending(&text), ["Leave 5 kg."]);
+}
+
 #[test]
 fn twelve_days_and_four_spells_are_accepted() {
     let options = format!("--harvest 1,2,3,4,5,6,7,8,9,10,59,365{}", " --lean 59-58:100".repeat(4));
