@@ -231,6 +231,38 @@ fn a_spell_that_begins_before_day_60_is_next_year_and_gets_no_warning() {
     assert_eq!(ending(&text), ["Leave 5 kg."]);
 }
 
+/// Tries each spell that begins and ends near the caller's today or the new year, where slips are likeliest.
+fn check_warnings(visits: &[i64]) {
+    let edges = [59, 60, 61, 365, 1];
+    let spells: Vec<(i64, i64)> = edges.iter().flat_map(|&first| edges.map(|last| (first, last))).collect();
+    let harvest = visits.iter().map(i64::to_string).collect::<Vec<_>>().join(",");
+
+    // Turn the calendar from today, up to the morning of the first visit.
+    let year: Vec<i64> = (60..=365).chain(1..60).collect();
+    let (before, after) = year.split_at(year.iter().position(|day| visits.contains(day)).unwrap());
+    let is_over = format!("is over before the first harvest, on day {}.", after[0]);
+
+    for some in spells.chunks(4) {
+        let (mut options, mut warnings) = (format!("--harvest {harvest}"), Vec::new());
+        for (first, last) in some {
+            options += &format!(" --lean {first}-{last}:0");
+            if before.iter().skip_while(|&day| day != first).any(|day| day == last) {
+                warnings.push(format!("Warning: {first}-{last} at 0% {is_over}"));
+            }
+        }
+        assert_eq!(ending(&answer(&options)).split_last().unwrap().1, warnings, "{options}");
+    }
+}
+
+#[test]
+fn just_the_spells_that_end_before_any_visit_get_warnings_in_the_order_given() {
+    std::thread::scope(|scope| {
+        for visits in [&[60][..], &[61], &[59], &[1, 365]] {
+            scope.spawn(move || check_warnings(visits));
+        }
+    });
+}
+
 #[test]
 fn twelve_days_and_four_spells_are_accepted() {
     let options = format!("--harvest 1,2,3,4,5,6,7,8,9,10,59,365{}", " --lean 59-58:100".repeat(4));
