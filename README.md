@@ -49,7 +49,18 @@ In place of the table of plans, the caller tries leaving each whole kilogram fro
 
 It recommends the least amount that's safe in every future, along with every larger amount that it tried. Without the spell that's 14 kg, and not 12, because 13 kg is unsafe. If there's no such amount, it ends with `No amount is safe enough.`, and the "no harvest" row shows whether harvesting is to blame.
 
-**Amounts that weren't tried aren't vouched for,** whether they lie between two steps or beyond the largest. Nor are two spells in a row, or the same harvests made again the next year. A spell begins the next time its first day comes, so for one that's already under way, give today as its first day. The caller's today is day 60. A spell can also lower the risk, since the colony grows differently and may have less to cut.
+**Amounts that weren't tried aren't vouched for,** whether they lie between two steps or beyond the largest. Nor are two spells in a row, or the same harvests made again the next year. A spell can also lower the risk, since the colony grows differently and may have less to cut.
+
+A spell begins the next time its first day comes, so for one that's already under way, give today as its first day. The caller's today is day 60, so **in the caller, a spell that's meant for next year has to begin before day 60.** It warns of each spell whose last day comes before the first visit, in the order given, just above its last line:
+
+    cargo run --manifest-path hosts/rust/Cargo.toml -- hosts/rust/notes.csv --harvest 55 --lean 60-110:10
+
+That spell is lived ten months before the visit, and the answer ends:
+
+    Warning: 60-110 at 10% is over before the first harvest, on day 55.
+    Leave 3 kg.
+
+With `--lean 56-110:10`, the spell follows the visit, and the caller says to leave 5 kg.
 
 ## When a colony dwindles
 
@@ -221,7 +232,7 @@ Besides those named above:
 - The order in which advice picks combs, and the unsealed honey in a harvest.
 - The order of a day's signs.
 - That the order of a plan or of harvest days doesn't matter. A trial's expected honey, swarms and lowest stores.
-- The Rust caller, with its options and how it shows a recommendation.
+- The Rust caller, with its options, its warnings and how it shows a recommendation.
 
 Arithmetic and the ranges of inputs are checked at run time. That no call panics is tested at the ends of the ranges, and on drawn colonies that grow, swarm, starve and are harvested. Nothing here shows that real bees behave like the model.
 

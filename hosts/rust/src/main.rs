@@ -3,9 +3,11 @@
 mod notes;
 mod options;
 
+use notes::days_between;
 use std::{env, error::Error, fs, process::ExitCode};
 use stet_hive::{
-    Calendar, CombView, Day, Hive, HiveSize, Question, Rates, Recommendation, Start, Swarming, Visit, Visited,
+    Calendar, CombView, Day, Hive, HiveSize, LeanSpell, Question, Rates, Recommendation, Start, Swarming,
+    Visit, Visited,
 };
 
 type Outcome<T> = Result<T, Box<dyn Error>>;
@@ -102,31 +104,42 @@ fn compare_plans(hive: &Hive) -> Outcome<()> {
 
 fn recommend(hive: &Hive, question: &Question) -> Outcome<()> {
     let answer = hive.recommend(question)?;
-    println!(
-        "\nHow much to leave, following the colony for {} days from day {}",
-        answer.day_count,
-        hive.today()?
-    );
+    let today = hive.today()?;
+    println!("\nHow much to leave, following the colony for {} days from day {today}", answer.day_count);
     show_amounts(question, &answer);
+    if let Some(recommended) = &answer.recommended {
+        show_visits(&recommended.visits);
+    }
+    println!();
+    warn_of_early_spells(question, today);
     match answer.recommended {
-        Some(recommended) => {
-            show_visits(&recommended.visits);
-            println!("\nLeave {} kg.", recommended.leave_mg / MG_PER_KG);
-        }
-        None => println!("\nNo amount is safe enough."),
+        Some(recommended) => println!("Leave {} kg.", recommended.leave_mg / MG_PER_KG),
+        None => println!("No amount is safe enough."),
     }
     Ok(())
+}
+
+/// A spell comes the next time that its first day does, so one that's meant to follow a harvest may not.
+fn warn_of_early_spells(question: &Question, today: i64) {
+    let wait_for = |day| days_between(today, day);
+    let visits = question.harvest_days.iter().copied();
+    let first_visit = visits.min_by_key(|&day| wait_for(day)).expect("a question has a harvest day");
+    for spell in &question.spells {
+        if wait_for(spell.first_day) + days_between(spell.first_day, spell.last_day) < wait_for(first_visit) {
+            println!("Warning: {} is over before the first harvest, on day {first_visit}.", name_of(spell));
+        }
+    }
+}
+
+fn name_of(spell: &LeanSpell) -> String {
+    format!("{}-{} at {}%", spell.first_day, spell.last_day, spell.percent)
 }
 
 /// Prints a row for each amount, with a pair of columns for each future.
 fn show_amounts(question: &Question, answer: &Recommendation) {
     let limit = question.limit_ppm / PPM_PER_PERCENT;
     println!("(* is a risk over {limit}%. Risks are rounded up. Other amounts aren't vouched for)\n");
-    let spells = question
-        .spells
-        .iter()
-        .map(|spell| format!("{}-{} at {}%", spell.first_day, spell.last_day, spell.percent));
-    show_row("", ["ordinary".to_string()].into_iter().chain(spells));
+    show_row("", ["ordinary".to_string()].into_iter().chain(question.spells.iter().map(name_of)));
     show_row("leave kg", answer.unharvested_ppm.iter().map(|_| "risk  cut kg".to_string()));
 
     let cell = |gone_ppm: i64, cut_mg: i64| {

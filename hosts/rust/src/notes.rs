@@ -63,7 +63,7 @@ fn milligrams(grams: &str) -> Result<i64, String> {
     Ok(grams * 1000)
 }
 
-fn days_between(from: i64, to: i64) -> i64 {
+pub fn days_between(from: i64, to: i64) -> i64 {
     (to - from).rem_euclid(YEAR)
 }
 
