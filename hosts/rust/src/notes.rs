@@ -167,12 +167,17 @@ mod tests {
         assert_pools(&apart, &apart);
     }
 
+    #[track_caller]
+    fn assert_pools_in_any_order([a, b, c]: [Figures; 3], flowering: Figures) {
+        for notes in [[a, b, c], [a, c, b], [b, a, c], [b, c, a], [c, a, b], [c, b, a]] {
+            assert_pools(&notes, &[flowering]);
+        }
+    }
+
     #[test]
     fn a_note_joins_two_others_in_any_order() {
-        let (a, b, c) = ([10, 20, 30, 100, 0], [50, 60, 70, 200, 0], [30, 40, 50, 600, 0]);
-        for notes in [[a, b, c], [a, c, b], [b, a, c], [b, c, a], [c, a, b], [c, b, a]] {
-            assert_pools(&notes, &[[30, 40, 50, 300, 0]]);
-        }
+        let notes = [[10, 20, 30, 100, 0], [50, 60, 70, 200, 0], [30, 40, 50, 600, 0]];
+        assert_pools_in_any_order(notes, [30, 40, 50, 300, 0]);
     }
 
     #[test]
@@ -195,6 +200,16 @@ mod tests {
         // The notes' far ends touch, and then they overlap.
         assert_pools(&[[1, 10, 150, 100, 0], [150, 250, 365, 300, 0]], &[[258, 312, 74, 200, 0]]);
         assert_pools(&[[1, 10, 150, 100, 0], [150, 250, 1, 300, 0]], &[[258, 312, 75, 200, 0]]);
+    }
+
+    #[test]
+    fn the_peaks_of_a_whole_year_are_averaged_along_the_shortest_stretch() {
+        assert_pools_in_any_order([120, 300, 330].map(|peak| [1, peak, 365, 40, 25]), [122, 6, 121, 40, 25]);
+    }
+
+    #[test]
+    fn of_stretches_that_tie_the_one_that_begins_on_the_lowest_day_is_taken() {
+        assert_pools_in_any_order([1, 123, 245].map(|peak| [1, peak, 365, 40, 25]), [122, 244, 121, 40, 25]);
     }
 
     /// Pools a note for each name, all on the same days, and returns the names that are shown.

@@ -6,13 +6,24 @@ fn apiary(arguments: &[&str]) -> Output {
     Command::new(env!("CARGO_BIN_EXE_apiary")).args(arguments).output().unwrap()
 }
 
-/// Saves the notes under a name that no other test uses, and returns what the caller prints for them.
-fn report(name: &str, notes: &str) -> String {
+const SAMPLE: &str = include_str!("../notes.csv");
+
+/// Saves the notes under a name that no other test uses, and returns their path.
+fn save(name: &str, notes: &str) -> String {
     let path = format!("{}/{name}.csv", env!("CARGO_TARGET_TMPDIR"));
     fs::write(&path, notes).unwrap();
-    let output = apiary(&[&path]);
+    path
+}
+
+fn printed(arguments: &[&str]) -> String {
+    let output = apiary(arguments);
     assert!(output.status.success());
     String::from_utf8(output.stdout).unwrap()
+}
+
+/// Returns what the caller prints for these notes, with no options.
+fn report(name: &str, notes: &str) -> String {
+    printed(&[&save(name, notes)])
 }
 
 /// Returns the rest of the row that begins with these words, with one space between its columns.
@@ -87,10 +98,9 @@ fn a_plant_may_flower_in_both_rainy_seasons() {
 #[test]
 fn the_sample_notes_need_no_season_in_their_names() {
     let without_seasons = |text: &str| text.replace(" (first rains)", "").replace(" (second rains)", "");
-    let sample = include_str!("../notes.csv");
-    let plain = report("plain-names", &without_seasons(sample));
+    let plain = report("plain-names", &without_seasons(SAMPLE));
     assert_eq!(cut_and_risk(&plain, "end of flow 10"), ["50.5", "44%"]);
-    assert_eq!(plain, without_seasons(&report("sample", sample)));
+    assert_eq!(plain, without_seasons(&report("sample", SAMPLE)));
 }
 
 #[test]
@@ -261,6 +271,16 @@ fn just_the_spells_that_end_before_any_visit_get_warnings_in_the_order_given() {
             scope.spawn(move || check_warnings(visits));
         }
     });
+}
+
+#[test]
+fn the_order_of_the_notes_does_not_change_the_advice() {
+    let bananas = "Okello,Banana,1,300,365,40,25\nAuma,Banana,1,330,365,40,25\n";
+    let [first, last] = [[bananas, SAMPLE], [SAMPLE, bananas]]
+        .map(|notes| printed(&[&save("bananas", &notes.concat()), "--harvest", "345"]));
+    assert_eq!(ending(&first), ["Leave 4 kg."]);
+    assert_eq!([3, 4].map(|kg| risks(&first, kg)), [["14.4%*"], ["7.2%"]]);
+    assert_eq!(first, last);
 }
 
 #[test]
