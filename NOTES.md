@@ -21,6 +21,7 @@
 15. **The young that I gave.** A colony starts with just the eggs, larvae and pupae that I gave. If I give none, its combs hold no young, and nothing else depends on those three numbers.
 16. **No early emergence.** None of the starting young emerges before it has lived the rest of its days as young.
 17. **No spell is cut short.** A recommendation's risks cover every day of each spell that I named, and a year from its last morning.
+18. **Any order of notes.** The order of the notes never changes a figure.
 
 ## Other rules
 - No dice are rolled. The library follows the colony that stays, and works out the chance that it would have left. So two harvest plans differ only by the plans, and never by luck.

@@ -326,8 +326,15 @@ mod tests {
                 |of: &dyn Fn(&Figures) -> i64| own.iter().map(|n| of(n)).sum::<i64>() / own.len() as i64;
             let place = |days: &[i64], day| days.iter().position(|&other| other == day).unwrap() as i64;
 
-            // Lay the year out from a day with no flowers, or else around the first note's peak.
-            let origin = (1..=365).find(|day| !stretch.contains(day)).unwrap_or((own[0][1] + 182) % 365 + 1);
+            // Lay the year out from a day with no flowers, or else from the lowest day that's followed
+            // soonest by all of the peaks.
+            let days_to_see_peaks = |from: i64| {
+                let mut unseen: BTreeSet<i64> = own.iter().map(|note| note[1]).collect();
+                (from..=365).chain(1..from).position(|day| unseen.remove(&day) && unseen.is_empty()).unwrap()
+            };
+            let origin = (1..=365)
+                .find(|day| !stretch.contains(day))
+                .unwrap_or_else(|| (1..=365).min_by_key(|&day| (days_to_see_peaks(day), day)).unwrap());
             let year: Vec<i64> = (origin..=365).chain(1..origin).collect();
             let peak = mean(&|note| place(&year, note[1]));
             let rise = mean(&|note| place(&days_of(note), note[1]));
@@ -345,6 +352,39 @@ mod tests {
         let mut dice = Dice(1);
         for _ in 0..3000 {
             let notes = dice.notes();
+            assert_eq!(pooled(&notes), model("Coffee", &notes), "{notes:?}");
+        }
+    }
+
+    #[test]
+    fn the_order_of_the_notes_never_changes_what_is_on_offer() {
+        let offers = |text: &str| {
+            let calendar = Calendar::new(&pool(text).unwrap()).unwrap();
+            (1..=365).map(|day| calendar.offer_on(day).unwrap()).collect::<Vec<_>>()
+        };
+        let mut dice = Dice(5);
+        for _ in 0..500 {
+            let (mut text, mut shuffled) = (String::new(), Vec::new());
+            for plant in PLANTS {
+                for note in dice.notes() {
+                    let line = lines(&dice.spelling(plant), &[note]);
+                    text += &line;
+                    shuffled.insert(dice.below(shuffled.len() as i64 + 1) as usize, line);
+                }
+            }
+            let shuffled = shuffled.concat();
+            assert!(offers(&text) == offers(&shuffled), "these differ:\n{text}\n{shuffled}");
+        }
+    }
+
+    #[test]
+    fn whole_years_with_tied_or_repeated_peaks_pool_as_the_slow_model_says() {
+        let mut dice = Dice(6);
+        for _ in 0..300 {
+            // The peaks are whole fifths of a year apart.
+            let (shift, count) = (1 + dice.below(73), 1 + dice.below(8));
+            let notes: Vec<Figures> =
+                (0..count).map(|_| [1, shift + 73 * dice.below(5), 365, 40, 25]).collect();
             assert_eq!(pooled(&notes), model("Coffee", &notes), "{notes:?}");
         }
     }
