@@ -77,7 +77,8 @@ Each line of the notes is `keeper,plant,first,peak,last,honey,pollen`, as in hos
 - Names that differ only in capitals are one plant. It's shown as its first note spells it, and is listed once on any day.
 - Two notes on a plant are of the same flowering if they share at least one day, directly or through other notes on that plant. First and last days count, and a note may run over the new year. Otherwise they're separate flowerings, and each counts in full. So a plant that flowers in both rainy seasons needs only one name.
 - The notes of each flowering are averaged by themselves: the peak day, the days before it and after it, the honey and the pollen, each rounded down to a day or a milligram.
-- Peaks are averaged along the stretch of days that those notes cover, and never across a gap in it. Where they cover the whole year, each peak is reached the short way round from the first note's.
+- Peaks are averaged along the stretch of days that those notes cover, and never across a gap in it. Where they cover the whole year, the peaks are averaged along the shortest stretch of days that holds them all. Of stretches that tie, the one that begins on the lowest day of the year is taken.
+- The order of the notes never changes a figure.
 
 These rules have limits. Any other difference in spelling makes another plant, so the forage of "Black-jack" and "Blackjack" adds up. Quotation marks count as spelling, so save the notes without them. Notes on one season that share no day count as two flowerings, and a long note that shares a day with both seasons makes them one. Add a note that coffee flowers a little all year (`1,100,365,10,10`) to notes that peak on days 105 and 295, and coffee peaks on day 45 and is out of flower in the second rains.
 
@@ -236,7 +237,7 @@ Besides those named above:
 
 Arithmetic and the ranges of inputs are checked at run time. That no call panics is tested at the ends of the ranges, and on drawn colonies that grow, swarm, starve and are harvested. Nothing here shows that real bees behave like the model.
 
-The caller's pooling is tested on thousands of drawn sets of notes: that it agrees with a slow model, that a plant is never in flower on a day that none of its notes covers, and that it never offers more than the largest peak in its notes.
+The caller's pooling is tested on thousands of drawn sets of notes: that it agrees with a slow model, that their order changes no day's offer, that a plant is never in flower on a day that none of its notes covers, and that it never offers more than the largest peak in its notes.
 
 ## Where things are
 

@@ -1,5 +1,5 @@
 //! Pools the beekeepers' flowering notes into one bloom for each flowering of each plant.
-use std::collections::BTreeMap;
+use std::collections::{BTreeMap, BTreeSet};
 use stet_hive::Bloom;
 
 const YEAR: i64 = 365;
@@ -71,8 +71,8 @@ pub fn days_between(from: i64, to: i64) -> i64 {
 fn flowerings(notes: Vec<Bloom>) -> Vec<Bloom> {
     let breaks = breaks(&notes);
     if breaks.len() < 2 {
-        // One flowering covers the whole year, so its peaks are averaged the short way round.
-        return vec![average(&notes, notes[0].peak_day - YEAR / 2)];
+        // One flowering covers the whole year, so it has no first day to count its peaks from.
+        return vec![average(&notes, start_of_peaks(&notes))];
     }
 
     // A flowering starts at the last break on or before its notes, which may be in the year before.
@@ -97,6 +97,13 @@ fn breaks(notes: &[Bloom]) -> Vec<i64> {
     (1..=YEAR).filter(|&day| !is_run_into[day as usize] && !is_run_into[(day + YEAR) as usize]).collect()
 }
 
+/// Finds where the shortest stretch that holds every peak begins. A tie goes to the lowest day of the year.
+fn start_of_peaks(notes: &[Bloom]) -> i64 {
+    let peaks: BTreeSet<i64> = notes.iter().map(|note| note.peak_day).collect();
+    let length_from = |start| peaks.iter().map(|&peak| days_between(start, peak)).max();
+    peaks.iter().copied().min_by_key(|&start| (length_from(start), start)).expect("a plant has a note")
+}
+
 /// Peaks are counted forward from `start`, so that 30 December and 3 January can give 1 January.
 fn average(notes: &[Bloom], start: i64) -> Bloom {
     let mean = |of: &dyn Fn(&Bloom) -> i64| notes.iter().map(of).sum::<i64>() / notes.len() as i64;
@@ -115,7 +122,6 @@ fn average(notes: &[Bloom], start: i64) -> Bloom {
 #[cfg(test)]
 mod tests {
     use super::*;
-    use std::collections::BTreeSet;
     use stet_hive::Calendar;
 
     /// A note or a flowering: its first, peak and last days, and its grams of honey and of pollen.
