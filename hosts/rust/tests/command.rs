@@ -284,6 +284,35 @@ fn the_order_of_the_notes_does_not_change_the_advice() {
 }
 
 #[test]
+fn quotation_marks_do_not_make_another_plant() {
+    let [plain, quoted, padded] = ["Eucalyptus", "\"Eucalyptus\"", "\" Eucalyptus \""].map(|name| {
+        let notes = format!("{SAMPLE}Okello,{name},100,135,170,750,100\n");
+        printed(&[&save("quoted", &notes), "--harvest", "165"])
+    });
+    assert_eq!(ending(&quoted), ["Leave 5 kg."]);
+    assert_eq!(risks(&quoted, 4), ["11.7%*"]);
+    assert_eq!([&quoted, &padded], [&plain; 2]);
+}
+
+#[test]
+fn a_note_with_no_plant_is_refused() {
+    for name in ["", "\"\"", "\" \""] {
+        let path = save("no-plant", &SAMPLE.replace("Mugisha,Albizia,", &format!("Mugisha,{name},")));
+        let output = apiary(&[&path]);
+        assert_eq!((output.status.code(), output.stdout.len()), (Some(1), 0), "{name}");
+        assert_eq!(
+            String::from_utf8(output.stderr).unwrap(),
+            format!("{path}: line 5: the plant has no name\n")
+        );
+    }
+}
+
+#[test]
+fn a_note_with_no_keeper_is_accepted() {
+    assert_eq!(report("no-keeper", &SAMPLE.replace("Mugisha,Albizia,", ",Albizia,")), answer(""));
+}
+
+#[test]
 fn twelve_days_and_four_spells_are_accepted() {
     let options = format!("--harvest 1,2,3,4,5,6,7,8,9,10,59,365{}", " --lean 59-58:100".repeat(4));
     assert!(answer(&options).contains("for 1093 days"));
