@@ -303,6 +303,13 @@ mod tests {
                 .map(|c| if self.below(2) == 0 { c.to_uppercase().to_string() } else { c.to_string() })
                 .collect()
         }
+
+        /// Writes a name as a spreadsheet might, with or without quotation marks, and with spaces beside them.
+        fn cell(&mut self, name: &str) -> String {
+            let mark = ["", "\""][self.below(2) as usize];
+            let [a, b, c, d] = [(); 4].map(|_| ["", " ", "  ", "\t"][self.below(4) as usize]);
+            format!("{a}{mark}{b}{name}{c}{mark}{d}")
+        }
     }
 
     /// Lists a note's days in order.
@@ -416,6 +423,27 @@ mod tests {
 
             let text: String = mixed.iter().map(|(_, spelling, note)| lines(spelling, &[*note])).collect();
             assert_eq!(sorted(pool(&text).unwrap()), sorted(expected), "{text}");
+        }
+    }
+
+    #[test]
+    fn the_plants_are_just_those_named_however_a_spreadsheet_writes_them() {
+        let mut dice = Dice(7);
+        for _ in 0..1000 {
+            let (mut plain, mut saved, mut first_blank) = (String::new(), String::new(), None);
+            for (index, note) in dice.notes().into_iter().enumerate() {
+                let name = if dice.below(10) == 0 { "" } else { PLANTS[dice.below(4) as usize] };
+                let name = dice.spelling(name);
+                plain += &lines(&name, &[note]);
+                saved += &lines(&dice.cell(&name), &[note]);
+                first_blank = first_blank.or(name.is_empty().then_some(index + 1));
+            }
+
+            let expected = match first_blank {
+                Some(line) => Err(format!("line {line}: the plant has no name")),
+                None => Ok(pool(&plain).unwrap()),
+            };
+            assert_eq!(pool(&saved), expected, "{saved}");
         }
     }
 
