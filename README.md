@@ -74,13 +74,14 @@ If days 175 to 220 of its second year offer nothing, the caller's colony shows t
 
 Each line of the notes is `keeper,plant,first,peak,last,honey,pollen`, as in hosts/rust/notes.csv. A line that begins with `#`, indented or not, is a comment.
 
+- One pair of double quotation marks around a plant's name isn't part of the name, and nor are spaces just inside them. A note whose plant is then blank is refused, as in `line 5: the plant has no name`. The keeper may be blank.
 - Names that differ only in capitals are one plant. It's shown as its first note spells it, and is listed once on any day.
 - Two notes on a plant are of the same flowering if they share at least one day, directly or through other notes on that plant. First and last days count, and a note may run over the new year. Otherwise they're separate flowerings, and each counts in full. So a plant that flowers in both rainy seasons needs only one name.
 - The notes of each flowering are averaged by themselves: the peak day, the days before it and after it, the honey and the pollen, each rounded down to a day or a milligram.
 - Peaks are averaged along the stretch of days that those notes cover, and never across a gap in it. Where they cover the whole year, the peaks are averaged along the shortest stretch of days that holds them all. Of stretches that tie, the one that begins on the lowest day of the year is taken.
 - The order of the notes never changes a figure.
 
-These rules have limits. Any other difference in spelling makes another plant, so the forage of "Black-jack" and "Blackjack" adds up. Quotation marks count as spelling, so save the notes without them. Notes on one season that share no day count as two flowerings, and a long note that shares a day with both seasons makes them one. Add a note that coffee flowers a little all year (`1,100,365,10,10`) to notes that peak on days 105 and 295, and coffee peaks on day 45 and is out of flower in the second rains.
+These rules have limits. Any other difference in spelling makes another plant, so the forage of "Black-jack" and "Blackjack" adds up. A name can't hold a comma, even in quotation marks. Notes on one season that share no day count as two flowerings, and a long note that shares a day with both seasons makes them one. Add a note that coffee flowers a little all year (`1,100,365,10,10`) to notes that peak on days 105 and 295, and coffee peaks on day 45 and is out of flower in the second rains.
 
 ## Call it
 

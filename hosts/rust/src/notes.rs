@@ -32,7 +32,7 @@ fn parse(line: &str) -> Result<Bloom, String> {
         return Err("expected keeper,plant,first,peak,last,honey,pollen".into());
     };
     let note = Bloom {
-        plant: plant.into(),
+        plant: name(plant)?,
         first_day: day(first)?,
         peak_day: day(peak)?,
         last_day: day(last)?,
@@ -44,6 +44,15 @@ fn parse(line: &str) -> Result<Bloom, String> {
         return Err("the peak isn't between the first and last days".into());
     }
     Ok(note)
+}
+
+/// Some spreadsheets put quotation marks around their text.
+fn name(field: &str) -> Result<String, String> {
+    let quoted = field.strip_prefix('"').and_then(|rest| rest.strip_suffix('"'));
+    match quoted.map_or(field, str::trim) {
+        "" => Err("the plant has no name".into()),
+        name => Ok(name.into()),
+    }
 }
 
 pub fn day(field: &str) -> Result<i64, String> {
@@ -238,6 +247,14 @@ mod tests {
             shown(&["cafe", "café", "Black-jack", "Weeds", "Black jack"]),
             ["Black jack", "Black-jack", "Weeds", "cafe", "café"]
         );
+    }
+
+    #[test]
+    fn only_one_whole_pair_of_double_quotation_marks_is_taken_off() {
+        assert_eq!(shown(&[r#"""Fig"""#]), [r#""Fig""#]);
+        for name in [r#"""#, r#""Fig"#, r#"Fig""#, r#"Fig "red""#, "'Fig'"] {
+            assert_eq!(shown(&[name]), [name]);
+        }
     }
 
     #[test]
