@@ -1,7 +1,7 @@
 import random
 import ./colony/calendar { Bloom }
 import ./colony/rates { SwarmPercent }
-import ./samples { colony_in_dearth, draw_setup, live, new_colony, two_seasons }
+import ./samples { callers_calendar, colony_in_dearth, draw_setup, live, new_colony, two_seasons }
 
 test "a start that doesn't fit the hive is refused" {
   size = HiveSize { bars: 2, cells_per_comb: 10 }
@@ -256,6 +256,51 @@ test "a crowded colony raises queens only with nectar to spare, and an egg to ra
     each((9800, 10_000, Swarming.calm), (9801, 10_000, :queen_cells(3)), (9801, 0, :crowded))
   var hive = eager_to_swarm(nectar_mg, pollen_mg)
   expect hive.live_day().swarming == swarming
+}
+
+// A crowded hive with no honey, whose adults will want 207,810 mg on its first day.
+fn crowded_and_hungry(calendar: Calendar) -> Hive {
+  start = Start {
+    day: 60,
+    adults: 20_000,
+    combs: 3,
+    stores: Food { pollen_mg: 800_000 },
+    pupae: 13_000,
+  }
+
+  Hive.new(calendar, HiveSize { bars: 3 }, Rates {}, start)
+}
+
+test "a starving colony doesn't raise queens" {
+  day = crowded_and_hungry(callers_calendar()).live_day()
+  expect day.swarming == :calm and day.died == 7253
+}
+
+test "nectar is to spare only once every bee is fed" {
+  (honey_mg, swarming) =
+    each((150_001, Swarming.calm), (207_809, :calm), (207_810, :calm), (207_811, :queen_cells(8)))
+  bloom = Bloom {
+    plant: "coffee",
+    first_day: 60,
+    peak_day: 60,
+    last_day: 100,
+    honey_mg,
+    pollen_mg: 0,
+  }
+
+  expect crowded_and_hungry(Calendar.new([bloom])).live_day().swarming == swarming
+}
+
+test "hunger calls a swarm off, but a colony that's waiting for its queen goes on waiting" {
+  (before, after) = each(
+    (Swarming.queen_cells(5), Swarming.calm),
+    (:queen_cells(1), :calm),
+    (:awaiting_queen(5), :awaiting_queen(4)),
+  )
+  var hive = crowded_and_hungry(callers_calendar())
+  hive.swarming = before
+  day = hive.live_day()
+  expect day.swarming == after and day.swarm is none
 }
 
 test "a colony that's too small to spare a bee doesn't swarm, and its queen goes on laying" {
