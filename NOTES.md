@@ -22,6 +22,7 @@
 16. **No early emergence.** None of the starting young emerges before it has lived the rest of its days as young.
 17. **No spell is cut short.** A recommendation's risks cover every day of each spell that I named, and a year from its last morning.
 18. **Any order of notes.** The order of the notes never changes a figure.
+19. **No queens in a famine.** A colony never shows queen cells or swarms on a day when it starves.
 
 ## Other rules
 - No dice are rolled. The library follows the colony that stays, and works out the chance that it would have left. So two harvest plans differ only by the plans, and never by luck.

@@ -602,6 +602,11 @@ fn Hive.pass_day(edit self) -> Day {
   // Every swarm has the old queen in it, at the least.
   claim if result.swarm is some(swarm) { swarm.bees > 0 }
 
+  // **No queens in a famine.**
+  claim if starved {
+    result.swarm is none and result.swarming is not :queen_cells(_)
+  }
+
   claim if result.young_lost > 0 { result.swarming is not :queen_cells(_) }
   claim if old @swarming is :awaiting_queen(_) { result.eggs_laid == 0 }
   claim result.swarming == @swarming
