@@ -40,7 +40,7 @@
 - A comb is ripe when it has no young, and sealed honey fills `ripe_percent` of its cells. Pollen in the rest doesn't matter.
 - Combs are cut whole. Advice works forward from the back of the hive, and doesn't search for the set that comes nearest the amount to leave. An unripe comb may be cut by naming its bar, and a bar that's named twice is cut once.
 - Where a plan has several visits on one day, the one that leaves least is made first, so the others cut nothing.
-- A strong colony in a crowded hive raises queens while nectar is to spare, and swarms when their cells are capped. Making room, the end of the flow or the death of any young calls that off. After a swarm, no eggs are laid until the new queen has emerged and mated, and the colony may then swarm again.
+- A strong colony in a crowded hive raises queens while nectar is to spare, and swarms when their cells are capped. No nectar is to spare on a day when there isn't enough honey to feed every adult and larva. Making room, a day with no nectar to spare or the death of any young calls the swarm off. After a swarm, no eggs are laid until the new queen has emerged and mated, which hunger doesn't hurry or delay, and the colony may then swarm again.
 - A swarm takes `swarm_percent` of the adults of each age, rounded down, and 30 mg of honey for each. A colony for which that comes to no bees is too weak to swarm.
 - The chance of departure comes from low stores and from recent cuts. Pests, heat, rain and fire aren't modelled. A colony with no adults counts as gone for certain.
 - Stores are low when they wouldn't feed the colony for `reserve_days`, even if each of those days brought today's surplus of nectar. Having no eggs or larvae doubles the risk from that.

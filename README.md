@@ -201,6 +201,7 @@ These hold for every calendar, hive size and set of rates, in every call to the 
 - **Cut wax is paid for.** A harvest prices every cell that it cuts at the honey that the bees pay to build one. Those cells are shown as still to rebuild until as many have been built. The bees build no more than the builders and the day's spare nectar allow.
 - **Builders don't stand idle.** No bee builds on a day when the honey runs out, and the builders' wax all goes into comb, to within one cell and one bee's work.
 - **No swarm without a warning.** A swarm leaves only if the day before showed queen cells with at most a day to go, and never on a day when young died. It has at least one bee, and takes 30 mg of honey for each, or all that there is.
+- **No queens in a famine.** A colony never shows queen cells or swarms on a day when there isn't enough honey to feed every adult and larva.
 - **No risk without a warning.** A day with any chance of departure shows a sign other than dwindling, and a trial with any risk has such a day. The chance and those signs come from the day's bees, stores and flow, from whether the honey ran out, and from how upset the bees are by recent cuts. A cut never calms them.
 - **No death of old age without a warning.** If adults live two days or more, and old age alone empties the hive, then the day before showed dwindling. It can't happen on a colony's first day. A day shows that sign just when it ends with adults, and each one's age is at least half of your `adult_days`. The chance of departure doesn't depend on it.
 - **Less honey doesn't make a day safer, where there's room.** If two hives differ only in their honey and each lives a day, the one with less never reports a lower chance of departure. This covers a day on which neither has builders or sends a swarm, and the fuller one ends with an empty cell.

@@ -646,11 +646,12 @@ fn Hive.pass_day(edit self) -> Day {
   wanted = morning.limit_builders(morning.jobs_wanted(offer, @rates), offer, @rates)
   jobs = share_out(morning.adults, wanted)
   gathered = haul(jobs, offer, @rates)
+  is_starving = morning.is_starving(gathered, @rates)
   cells_wanted = morning.cells_wanted(gathered.honey_mg, @rates)
 
   // The builders were limited by this same haul, so it pays for their work.
   prove (jobs.builders - 1) * @rates.builder_wax_mg < cells_wanted * @rates.cell_wax_mg
-  prove if morning.is_starving(gathered, @rates) { jobs.builders == 0 }
+  prove if is_starving { jobs.builders == 0 }
 
   // The colony eats its stores before the day's haul, which moves honey out of the queen's way.
   fed = morning.fed(gathered, @rates)
@@ -678,13 +679,14 @@ fn Hive.pass_day(edit self) -> Day {
     would_leave: @adults.share(@rates.swarm_percent),
     used_cells: @combs.used_cells(),
     capacity: @combs.capacity(),
-    has_spare_nectar: gathered.honey_mg > eaten.honey_mg,
+    // What's left because some went unfed isn't spare.
+    has_spare_nectar: not is_starving and gathered.honey_mg > eaten.honey_mg,
     has_new_eggs: eggs_laid > 0,
     has_lost_young: young_lost > 0,
   })
 
   prove @larvae() == larvae and @adults.total() + (swarm?.bees else 0) == survivors
-  departure = @outlook(gathered, morning.is_starving(gathered, @rates)).departure(@rates)
+  departure = @outlook(gathered, is_starving).departure(@rates)
   @gone_ppm = either(@gone_ppm, departure.chance_ppm)
   @upset_ppm = upset_after_a_day(@upset_ppm, @rates)
 
@@ -777,7 +779,10 @@ fn Hive.lay(edit self, offer: Food, gathered: Food) -> Count {
 }
 
 fn Hive.consider_swarming(edit self, conditions: Conditions) -> Swarm? {
-  claim if conditions.has_lost_young { result is none and @swarming is not :queen_cells(_) }
+  claim if conditions.has_lost_young or not conditions.has_spare_nectar {
+    result is none and @swarming is not :queen_cells(_)
+  }
+
   claim if result is some(swarm) {
     old @swarming is :queen_cells(days)
       and days <= 1
