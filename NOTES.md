@@ -1,8 +1,5 @@
 # Notes
 
-## Open question
-- **What if the starting young don't fit in the starting combs?** The ticket doesn't say. Dropping some would break rule 15, and extra comb would be wax that nobody paid for, so the start is refused. That's a new case of `BadStart`, `young_overflow`, which a Rust program that matches on every case has to add. If the young fit, but leave too little room for the food, it's `stores_overflow`.
-
 ## Rules that must always hold
 1. **No bee from nowhere.** Every adult was an egg, a larva and a pupa for the full time of each, or came with the starting colony, as an adult or as one of its young.
 2. **One thing to a cell.** A cell holds young, pollen, honey or nothing, so a comb never holds more than it has cells for.
@@ -30,6 +27,7 @@
 - Queens and drones aren't counted apart from the other adults. A new queen is one of the colony's eggs, and takes as long to grow as a worker. A queen never fails.
 - A starting colony's adults are spread evenly over the ages, and the young of each stage over that stage's days, with any odd ones among the youngest. Those are their ages on the evening before the first day, so the oldest pupae emerge on that day.
 - The starting young go into the starting combs from the entrance backward, oldest first, before the food does. From then on they're like any other young, so larvae that the colony can't feed or nurse die on the first day.
+- A start is refused if its young, or its food beside them, don't fit in its combs. None is dropped, and no comb is added.
 - A cell holds 330 mg of honey or 230 mg of pollen.
 - The queen lays from the entrance backward, pollen goes beside the young, and honey goes at the back. Food that finds no cell is reported as wasted.
 - Nursing comes before other jobs. Any adult can do any job, whatever its age.
