@@ -132,7 +132,7 @@ fn main() -> Result<(), Box<dyn std::error::Error>> {
 }
 ```
 
-A recommendation lives up to 1,093 days for each amount and future. The largest takes about two seconds for the default hive, and several minutes for 200 bars with every stage of the young at 365 days.
+A recommendation lives up to 1,093 days for each amount and future. The largest takes about two seconds for the default hive, and about ten minutes for 200 bars with every stage of the young at 365 days.
 
 Weights are in milligrams, chances in parts per million, and days of the year run from 1 to 365. Nectar is weighed as the honey that it will make. Bar 0 is by the entrance. `cargo doc` describes each field and its range.
 
