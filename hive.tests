@@ -1,7 +1,10 @@
 import random
 import ./colony/calendar { Bloom }
 import ./colony/rates { SwarmPercent }
-import ./samples { callers_calendar, colony_in_dearth, draw_setup, live, new_colony, two_seasons }
+import ./samples {
+  callers_calendar, colony_in_dearth, draw_setup, expect_every_bee_counted, live, new_colony,
+  one_bloom, two_seasons,
+}
 
 test "a start that doesn't fit the hive is refused" {
   size = HiveSize { bars: 2, cells_per_comb: 10 }
@@ -101,17 +104,9 @@ test "larvae die on the day that they go without pollen or honey, and eggs and p
 
 // The first day of 10,000 bees, with this much nectar on offer and this much honey in store.
 fn first_day(nectar_mg: Mg, honey_mg: Mg, combs: Count = 10, rates: Rates = Rates {}) -> Day {
-  bloom = Bloom {
-    plant: "coffee",
-    first_day: 1,
-    peak_day: 1,
-    last_day: 9,
-    honey_mg: nectar_mg,
-    pollen_mg: 50_000,
-  }
-
+  calendar = one_bloom(1, 9, Food { honey_mg: nectar_mg, pollen_mg: 50_000 })
   start = Start { day: 1, adults: 10_000, combs, stores: Food { honey_mg } }
-  var hive = Hive.new(Calendar.new([bloom]), HiveSize {}, rates, start)
+  var hive = Hive.new(calendar, HiveSize {}, rates, start)
   hive.live_day()
 }
 
@@ -228,17 +223,9 @@ fn eager_to_swarm(nectar_mg: Mg, pollen_mg: Mg) -> Hive {
     swarm_percent: 25,
   }
 
-  bloom = Bloom {
-    plant: "coffee",
-    first_day: 1,
-    peak_day: 1,
-    last_day: 365,
-    honey_mg: nectar_mg,
-    pollen_mg,
-  }
-
+  calendar = one_bloom(1, 365, Food { honey_mg: nectar_mg, pollen_mg })
   start = Start { day: 1, adults: 1000, combs: 2, stores: Food { honey_mg: 6000 * 330 } }
-  Hive.new(Calendar.new([bloom]), HiveSize { bars: 2 }, rates, start)
+  Hive.new(calendar, HiveSize { bars: 2 }, rates, start)
 }
 
 test "swarming follows the caller's rates" {
@@ -279,16 +266,7 @@ test "a starving colony doesn't raise queens" {
 test "nectar is to spare only once every bee is fed" {
   (honey_mg, swarming) =
     each((150_001, Swarming.calm), (207_809, :calm), (207_810, :calm), (207_811, :queen_cells(8)))
-  bloom = Bloom {
-    plant: "coffee",
-    first_day: 60,
-    peak_day: 60,
-    last_day: 100,
-    honey_mg,
-    pollen_mg: 0,
-  }
-
-  expect crowded_and_hungry(Calendar.new([bloom])).live_day().swarming == swarming
+  expect crowded_and_hungry(one_bloom(60, 100, Food { honey_mg })).live_day().swarming == swarming
 }
 
 test "hunger calls a swarm off, but a colony that's waiting for its queen goes on waiting" {
@@ -350,8 +328,6 @@ test "a harvest makes room, and calls a swarm off" {
   expect day.swarm is none and day.swarming == :calm
 }
 
-fn Population.everyone(self) -> Int { @eggs + @larvae + @pupae + @adults }
-
 test "whatever the rates, every bee is accounted for" (
   rates: Rates,
   size: HiveSize,
@@ -360,12 +336,9 @@ test "whatever the rates, every bee is accounted for" (
 ) {
   calendar = Calendar.new([Bloom { ..bloom, peak_day: bloom.first_day }])
   var hive = Hive.new(calendar, size, rates, Start { day: bloom.first_day, adults })
-  var alive: Int = adults
   days = live(edit hive, 40)
+  expect_every_bee_counted(Population { eggs: 0, larvae: 0, pupae: 0, adults }, days)
   for at, day in days {
-    alive += day.eggs_laid - day.young_lost - day.died - (day.swarm?.bees else 0)
-    expect day.population.everyone() == alive
-
     laid_at = at - rates.egg_days - rates.larva_days - rates.pupa_days
     expect day.emerged <= if laid_at < 0 { 0 } else { days[laid_at].eggs_laid }
   }

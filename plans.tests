@@ -3,7 +3,7 @@ import ./colony/calendar { Bloom, Calendar }
 import ./colony/rates { Percent, Rates }
 import ./colony/units { Food, Mg }
 import ./hive { Bees, Hive, HiveSize, Start, Trial, Visit }
-import ./samples { colony_in_dearth, draw_setup, live, new_colony }
+import ./samples { colony_in_dearth, draw_setup, kg, live, new_colony }
 
 // A colony that has been left alone for its first year.
 fn established() -> Hive {
@@ -13,7 +13,7 @@ fn established() -> Hive {
 }
 
 fn year_with(days: [Int], leave_kg: Int) -> Trial {
-  established().try_plan(days.map(day => Visit { day, leave_mg: leave_kg * 1_000_000 }), 365)
+  established().try_plan(days.map(day => Visit { day, leave_mg: leave_kg * kg }), 365)
 }
 
 test "leaving less honey means lower stores, and more chance of losing the colony" {

@@ -1,7 +1,5 @@
 import ./hive { Question, Recommendation }
-import ./samples { callers_colony, colony_in_dearth, lean_spell, live }
-
-const kg = 1_000_000
+import ./samples { callers_colony, colony_in_dearth, kg, lean_spell, live }
 
 const usual = Question {
   harvest_days: [165, 345],

@@ -5,7 +5,9 @@ import ./colony/calendar { Bloom, Calendar }
 import ./colony/rates { Rates }
 import ./colony/spell { LeanSpell }
 import ./colony/units { Food }
-import ./hive { Day, Hive, HiveSize, Start }
+import ./hive { Day, Hive, HiveSize, Population, Start }
+
+pub const kg = 1_000_000
 
 fn bloom(plant: Str, days: (Int, Int, Int), honey_g: Int, pollen_g: Int) -> Bloom {
   Bloom {
@@ -16,6 +18,20 @@ fn bloom(plant: Str, days: (Int, Int, Int), honey_g: Int, pollen_g: Int) -> Bloo
     honey_mg: honey_g * 1000,
     pollen_mg: pollen_g * 1000,
   }
+}
+
+// A place with one plant, which is at its peak on its first day.
+pub fn one_bloom(first_day: Int, last_day: Int, peak: Food) -> Calendar {
+  Calendar.new([
+    Bloom {
+      plant: "coffee",
+      first_day,
+      peak_day: first_day,
+      last_day,
+      honey_mg: peak.honey_mg,
+      pollen_mg: peak.pollen_mg,
+    },
+  ])
 }
 
 // Each rainy season brings a flow, and a few weeds flower all year.
@@ -33,10 +49,14 @@ pub fn new_colony(size: HiveSize = HiveSize {}) -> Hive {
   Hive.new(two_seasons(), size, Rates {}, Start { day: 75, adults: 8000 })
 }
 
-// A colony with ten combs, in a place where nothing flowers.
-pub fn colony_in_dearth(honey_mg: Int, rates: Rates = Rates {}) -> Hive {
-  start = Start { day: 1, adults: 10_000, combs: 10, stores: Food { honey_mg } }
+// Starts a colony in a place where nothing flowers.
+pub fn in_dearth(start: Start, rates: Rates = Rates {}) -> Hive {
   Hive.new(Calendar.new([]), HiveSize {}, rates, start)
+}
+
+// A colony in such a place, with ten combs that hold only this honey.
+pub fn colony_in_dearth(honey_mg: Int, rates: Rates = Rates {}) -> Hive {
+  in_dearth(Start { day: 1, adults: 10_000, combs: 10, stores: Food { honey_mg } }, rates)
 }
 
 // The Rust caller's sample notes, once it has pooled them.
@@ -55,16 +75,30 @@ pub fn callers_calendar() -> Calendar {
   ])
 }
 
-// The Rust caller's colony as it moves in, on day 60.
-pub fn callers_swarm() -> Hive {
-  Hive.new(callers_calendar(), HiveSize {}, Rates {}, Start { day: 60, adults: 8000 })
+// Starts a colony among those flowers.
+pub fn in_callers_place(start: Start) -> Hive {
+  Hive.new(callers_calendar(), HiveSize {}, Rates {}, start)
 }
+
+// The Rust caller's colony as it moves in, on day 60.
+pub fn callers_swarm() -> Hive { in_callers_place(Start { day: 60, adults: 8000 }) }
 
 // That colony a year later.
 pub fn callers_colony() -> Hive {
   var colony = callers_swarm()
   _ = live(edit colony, 365)
   colony
+}
+
+// What a keeper might find in a hive as the first rains end.
+pub const opened_on_day_165 = Start {
+  day: 165,
+  adults: 7900,
+  combs: 24,
+  stores: Food { honey_mg: 45 * kg, pollen_mg: 150_000 },
+  eggs: 1600,
+  larvae: 2000,
+  pupae: 800,
 }
 
 pub fn lean_spell(first_day: Int, last_day: Int, percent: Int) -> LeanSpell {
@@ -75,6 +109,17 @@ pub fn live(edit hive: Hive, days: Int) -> List<Day> {
   var lived = List<Day>()
   for _ in 0..days { lived.push(hive.live_day()) }
   lived
+}
+
+fn everyone(bees: Population) -> Int { bees.eggs + bees.larvae + bees.pupae + bees.adults }
+
+// Each day's bees have to be the day before's, with just the gains and losses that it reports.
+pub fn expect_every_bee_counted(at_start: Population, days: [Day]) {
+  var alive = everyone(at_start)
+  for day in days {
+    alive += day.eggs_laid - day.young_lost - day.died - (day.swarm?.bees else 0)
+    expect everyone(day.population) == alive
+  }
 }
 
 // All that a caller gives to `Hive.new`.

@@ -3,9 +3,10 @@ import ./colony/calendar { Bloom, Calendar }
 import ./colony/rates { Rates }
 import ./colony/units { Food }
 import ./hive { Bees, Hive, HiveSize, Population, Question, Start, Young }
-import ./samples { callers_calendar, callers_colony, draw_setup, lean_spell, live }
-
-const kg = 1_000_000
+import ./samples {
+  callers_colony, draw_setup, expect_every_bee_counted, in_callers_place, in_dearth, kg, lean_spell,
+  live, opened_on_day_165,
+}
 
 const opened = Start {
   day: 1,
@@ -15,10 +16,6 @@ const opened = Start {
   eggs: 3000,
   larvae: 5000,
   pupae: 11_000,
-}
-
-fn in_dearth(start: Start, rates: Rates = Rates {}) -> Hive {
-  Hive.new(Calendar.new([]), HiveSize {}, rates, start)
 }
 
 test "an opened hive has its young at the front, pollen beside them, and honey at the back" {
@@ -74,22 +71,16 @@ const one_harvest = Question {
 }
 
 test "a hive that has young is told to leave more" {
-  stores = Food { honey_mg: 45 * kg, pollen_mg: 150_000 }
-  bare = Start { day: 165, adults: 7900, combs: 24, stores }
-  start = Start { ..bare, eggs: 1600, larvae: 2000, pupae: 800 }
-  answer = Hive.new(callers_calendar(), HiveSize {}, Rates {}, start).recommend(one_harvest)
+  answer = in_callers_place(opened_on_day_165).recommend(one_harvest)
   expect answer.recommended?.leave_mg == 4 * kg
   expect answer.amounts[3..5].map(amount => amount.outcomes[0].gone_ppm) == [355_774, 71_217]
 
-  without = Hive.new(callers_calendar(), HiveSize {}, Rates {}, bare).recommend(one_harvest)
-  expect without.recommended?.leave_mg == 2 * kg
+  without = in_callers_place(Start { ..opened_on_day_165, eggs: 0, larvae: 0, pupae: 0 })
+  expect without.recommend(one_harvest).recommended?.leave_mg == 2 * kg
 }
 
 test "a spell that's a year off is followed to its end, and for a year from there" {
-  stores = Food { honey_mg: 45 * kg, pollen_mg: 150_000 }
-  start = Start { day: 165, adults: 7900, combs: 24, stores, eggs: 1600, larvae: 2000, pupae: 800 }
-  hive = Hive.new(callers_calendar(), HiveSize {}, Rates {}, start)
-
+  hive = in_callers_place(opened_on_day_165)
   fatal = hive.recommend(Question { ..one_harvest, spells: [lean_spell(164, 300, 0)] })
   expect fatal.recommended is none and fatal.day_count == 865
 
@@ -112,8 +103,7 @@ test "the caller's colony, entered afresh, gets its own advice only if its young
     (bare, kg),
     (Start { ..bare, eggs: bees.eggs, larvae: bees.larvae, pupae: bees.pupae }, 5 * kg),
   )
-  entered = Hive.new(callers_calendar(), HiveSize {}, Rates {}, start)
-  expect entered.recommend(one_harvest).recommended?.leave_mg == leave_mg
+  expect in_callers_place(start).recommend(one_harvest).recommended?.leave_mg == leave_mg
 }
 
 test "young that don't fit in the starting combs are refused, and none is dropped" {
@@ -169,11 +159,8 @@ test "whatever the rates and the young, a start is refused or every bee is accou
     return
   }
 
-  var hive = Hive.new(calendar, size, rates, start), alive = eggs + larvae + pupae + adults
-  expect hive.population() == Population { eggs, larvae, pupae, adults }
-  for day in live(edit hive, 3) {
-    alive += day.eggs_laid - day.young_lost - day.died - (day.swarm?.bees else 0)
-    bees = day.population
-    expect bees.eggs + bees.larvae + bees.pupae + bees.adults == alive
-  }
+  var hive = Hive.new(calendar, size, rates, start)
+  given = Population { eggs, larvae, pupae, adults }
+  expect hive.population() == given
+  expect_every_bee_counted(given, live(edit hive, 3))
 }
