@@ -3,7 +3,7 @@ import ./colony/harvest { WaxCost }
 import ./colony/rates { Rates }
 import ./colony/units { Food }
 import ./hive { CombView, Hive, HiveSize, Start }
-import ./samples { colony_in_dearth, draw_setup, live, new_colony, two_seasons }
+import ./samples { colony_in_dearth, draw_setup, in_dearth, live, new_colony, opened, two_seasons }
 
 const comb_mg = 6000 * 330
 
@@ -77,6 +77,22 @@ test "a harvest with one bad bar cuts nothing" {
   expect colony.harvest([ripe, 24]) fails :no_such_bar(24)
   expect colony.harvest([-1]) fails :no_such_bar(-1)
   expect colony.combs() == before
+}
+
+test "of several bad bars, the first that's given is the one named" {
+  (bars, message) = each(
+    ([24, 0][..], "the hive has no bar 24"),
+    ([0, 24][..], "the comb on bar 0 holds young"),
+    ([9, 3, 24][..], "the comb on bar 3 holds young"),
+  )
+  var colony = in_dearth(opened)
+  _ = colony.harvest(bars) catch problem {
+    expect "{problem}" == message
+    expect colony.combs() == in_dearth(opened).combs() and colony.ripe_bars().has(9)
+    return
+  }
+
+  panic("the bars were cut")
 }
 
 test "an unripe comb may be cut, and its open honey is reported" {

@@ -1,3 +1,4 @@
+import ./colony/units { Food }
 import ./hive { Question, Recommendation }
 import ./samples { callers_colony, colony_in_dearth, kg, lean_spell, live }
 
@@ -76,6 +77,31 @@ test "a harvest today is made at once, and yesterday's is a year off" {
   answer = ask(Question { ..usual, harvest_days: [day], step_mg: 5 * kg })
   expect answer.recommended?.leave_mg == 5 * kg
   expect risks(answer, 1) == [risk_ppm] and answer.day_count == day_count
+}
+
+// README.md gives these figures.
+test "cutting an unripe comb to get down to the advised amount can break the limit" {
+  answer = ask(Question { ..usual, harvest_days: [353], largest_mg: 48 * kg })
+  expect answer.recommended?.leave_mg == 6 * kg and risks(answer, 6) == [86_505]
+
+  var colony = callers_colony()
+  _ = live(edit colony, 353 - 60)
+  ripe = colony.harvest_leaving(6 * kg)
+  expect ripe.bars == List.filled_by(19, at => 23 - at) and ripe.left.honey_mg == 7_930_890
+  expect colony.try_plan([], 365).gone_ppm == 86_505
+
+  expect not colony.combs()[1].is_ripe
+  unripe = colony.harvest([1])
+  expect unripe.taken == Food { honey_mg: 1_640_760, pollen_mg: 236_440 }
+  expect unripe.unsealed_mg == 166_510 and unripe.left.honey_mg == 6_290_130
+  expect colony.try_plan([], 365).gone_ppm == 326_688
+}
+
+test "a keeper who accepts no risk may be told to cut nothing" {
+  answer = ask(Question { ..usual, harvest_days: [165], limit_ppm: 0, largest_mg: 48 * kg })
+  recommended = answer.recommended else panic("cutting nothing is safe")
+  expect recommended.leave_mg == 44 * kg and risks(answer, 43) == [416]
+  expect recommended.visits.map(made => made.harvest.bars.size) == [0]
 }
 
 test "a colony that has died is safe only for a keeper who accepts any risk" {

@@ -90,6 +90,17 @@ pub fn callers_colony() -> Hive {
   colony
 }
 
+// Ten combs, of which the first four hold young.
+pub const opened = Start {
+  day: 1,
+  adults: 10_000,
+  combs: 10,
+  stores: Food { honey_mg: 10 * kg, pollen_mg: kg },
+  eggs: 3000,
+  larvae: 5000,
+  pupae: 11_000,
+}
+
 // What a keeper might find in a hive as the first rains end.
 pub const opened_on_day_165 = Start {
   day: 165,

@@ -2,20 +2,10 @@ import random
 import ./colony/calendar { Bloom, Calendar }
 import ./colony/rates { Rates }
 import ./colony/units { Food }
-import ./hive { Bees, Hive, HiveSize, Population, Question, Start, Young }
+import ./hive { BadStart, Bees, Hive, HiveSize, Population, Question, Start, Young }
 import ./samples {
   callers_colony, draw_setup, expect_every_bee_counted, in_callers_place, in_dearth, kg, lean_spell,
-  live, opened_on_day_165,
-}
-
-const opened = Start {
-  day: 1,
-  adults: 10_000,
-  combs: 10,
-  stores: Food { honey_mg: 10 * kg, pollen_mg: kg },
-  eggs: 3000,
-  larvae: 5000,
-  pupae: 11_000,
+  live, opened, opened_on_day_165,
 }
 
 test "an opened hive has its young at the front, pollen beside them, and honey at the back" {
@@ -106,6 +96,31 @@ test "the caller's colony, entered afresh, gets its own advice only if its young
   expect in_callers_place(start).recommend(one_harvest).recommended?.leave_mg == leave_mg
 }
 
+// README.md gives these figures too.
+test "a colony that's entered afresh can be told to leave too little, long after a swarm" {
+  var real = callers_colony()
+  _ = live(edit real, 365 + 36 - 60)
+  expect real.today() == 36
+  expect real.population() == Population { eggs: 670, larvae: 1104, pupae: 2384, adults: 14_694 }
+
+  question = Question { ..one_harvest, harvest_days: [36] }
+  advice = real.recommend(question)
+  expect advice.recommended?.leave_mg == 6 * kg
+  expect advice.amounts[4].outcomes[0].gone_ppm == 188_261
+
+  entered = in_callers_place(Start {
+    day: 36,
+    adults: 14_694,
+    combs: 24,
+    stores: real.stores(),
+    eggs: 670,
+    larvae: 1104,
+    pupae: 2384,
+  })
+
+  expect entered.recommend(question).recommended?.leave_mg == 4 * kg
+}
+
 test "young that don't fit in the starting combs are refused, and none is dropped" {
   full = Start { day: 1, adults: 1, combs: 1, eggs: 1000, larvae: 2000, pupae: 3000 }
   expect in_dearth(full).combs()[0].young_cells == 6000
@@ -113,6 +128,26 @@ test "young that don't fit in the starting combs are refused, and none is droppe
   expect in_dearth(Start { day: 1, adults: 1, pupae: 1 }) fails :young_overflow
   expect in_dearth(Start { ..full, stores: Food { honey_mg: 1 } }) fails :stores_overflow
   expect in_dearth(Start { ..full, stores: Food { pollen_mg: 1 } }) fails :stores_overflow
+}
+
+test "a start with several faults is refused for its combs, then its young, and then its stores" {
+  (combs, eggs, message) = each(
+    (3, 31, "the hive has fewer bars than starting combs"),
+    (2, 21, "the starting young don't fit in the starting combs"),
+    (2, 20, "the starting stores don't fit in the starting combs"),
+  )
+  start = Start { day: 1, adults: 1, combs, stores: Food { honey_mg: kg }, eggs }
+  _ = Hive.new(
+    Calendar.new([]),
+    HiveSize { bars: 2, cells_per_comb: 10 },
+    Rates {},
+    start,
+  ) catch BadStart(problem) {
+    expect "{problem}" == message
+    return
+  }
+
+  panic("the start was accepted")
 }
 
 // Deals each stage's young out one at a time, youngest age first, and counts them by age.
