@@ -1,74 +1,16 @@
 //! Runs the caller as a beekeeper would.
-use std::fs;
-use std::process::{Command, Output};
+mod caller;
 
-fn apiary(arguments: &[&str]) -> Output {
-    Command::new(env!("CARGO_BIN_EXE_apiary")).args(arguments).output().unwrap()
-}
-
-const SAMPLE: &str = include_str!("../notes.csv");
-
-/// Saves the notes under a name that no other test uses, and returns their path.
-fn save(name: &str, notes: &str) -> String {
-    let path = format!("{}/{name}.csv", env!("CARGO_TARGET_TMPDIR"));
-    fs::write(&path, notes).unwrap();
-    path
-}
-
-fn printed(arguments: &[&str]) -> String {
-    let output = apiary(arguments);
-    assert!(output.status.success());
-    String::from_utf8(output.stdout).unwrap()
-}
-
-/// Returns what the caller prints for these notes, with no options.
-fn report(name: &str, notes: &str) -> String {
-    printed(&[&save(name, notes)])
-}
-
-/// Returns the rest of the row that begins with these words, with one space between its columns.
-fn row(report: &str, heading: &str) -> String {
-    report
-        .lines()
-        .map(|line| line.split_whitespace().collect::<Vec<_>>().join(" "))
-        .find_map(|line| Some(line.strip_prefix(heading)?.strip_prefix(' ')?.to_string()))
-        .unwrap()
-}
-
-/// Returns a day's adults, its honey in kg, and what's in flower.
-fn on_day(report: &str, day: &str) -> [String; 3] {
-    let row = row(report, day);
-    let columns: Vec<&str> = row.splitn(4, ' ').collect();
-    [columns[0], columns[1], columns[3]].map(String::from)
-}
-
-/// Returns the kg that a plan cuts, and the chance that the colony leaves.
-fn cut_and_risk(report: &str, plan: &str) -> [String; 2] {
-    let row = row(report, plan);
-    let columns: Vec<&str> = row.split(' ').collect();
-    [columns[0], columns[5]].map(String::from)
-}
-
-#[test]
-fn the_sample_notes_give_a_year_and_a_table_of_plans() {
-    let output = apiary(&["notes.csv"]);
-    assert!(output.status.success());
-    let text = String::from_utf8(output.stdout).unwrap();
-    assert!(text.contains("[Swarmed]"));
-
-    let rows = text.lines().filter(|line| line.starts_with("end of flow"));
-    let risks: Vec<&str> = rows.map(|row| row.rsplit(' ').next().unwrap()).collect();
-    assert_eq!(risks, ["94%", "77%", "44%", "5%", "5%"]);
-}
+use caller::{apiary, cut_and_risk, ending, on_day, risks, row, save, SAMPLE_NOTES, SAMPLE_PATH};
 
 #[test]
 fn the_sample_notes_give_the_saved_report() {
-    assert_eq!(answer(""), include_str!("sample_report.txt"));
+    assert_eq!(apiary(SAMPLE_PATH, "").report(), include_str!("sample_report.txt"));
 }
 
 #[test]
 fn a_dwindling_colony_is_shown_before_it_dies() {
-    let report = report("no-pollen", "Akello,Banana,1,120,365,400,0\n");
+    let report = apiary(&save("no-pollen", "Akello,Banana,1,120,365,400,0\n"), "").report();
     for (day, remarks) in [
         ("60", "Banana"),
         ("74", "Banana"),
@@ -83,12 +25,10 @@ fn a_dwindling_colony_is_shown_before_it_dies() {
 
 #[test]
 fn a_plant_may_flower_in_both_rainy_seasons() {
-    let report = report(
-        "two-seasons",
-        "Akello,Coffee,75,105,135,900,200\n\
-         Akello,Coffee,265,295,320,900,200\n\
-         Akello,Weeds,1,180,365,150,60\n",
-    );
+    let notes = "Akello,Coffee,75,105,135,900,200\n\
+                 Akello,Coffee,265,295,320,900,200\n\
+                 Akello,Weeds,1,180,365,150,60\n";
+    let report = apiary(&save("two-seasons", notes), "").report();
     assert_eq!(on_day(&report, "102"), ["2482", "2.4", "Coffee, Weeds"]);
     assert_eq!(on_day(&report, "298"), ["8377", "14.3", "Coffee, Weeds"]);
     assert_eq!(on_day(&report, "17")[2], "Weeds");
@@ -98,20 +38,21 @@ fn a_plant_may_flower_in_both_rainy_seasons() {
 #[test]
 fn the_sample_notes_need_no_season_in_their_names() {
     let without_seasons = |text: &str| text.replace(" (first rains)", "").replace(" (second rains)", "");
-    let plain = report("plain-names", &without_seasons(SAMPLE));
+    let plain = apiary(&save("plain-names", &without_seasons(SAMPLE_NOTES)), "").report();
     assert_eq!(cut_and_risk(&plain, "end of flow 10"), ["50.5", "44%"]);
-    assert_eq!(plain, without_seasons(&report("sample", SAMPLE)));
+    assert_eq!(plain, without_seasons(&apiary(&save("sample", SAMPLE_NOTES), "").report()));
 }
 
 #[test]
 fn a_capital_letter_does_not_make_another_plant() {
-    let report = report("capitals", "Akello,Coffee,45,105,135,900,200\nMugisha,coffee,45,105,135,900,200\n");
+    let notes = "Akello,Coffee,45,105,135,900,200\nMugisha,coffee,45,105,135,900,200\n";
+    let report = apiary(&save("capitals", notes), "").report();
     assert_eq!(on_day(&report, "116"), ["10093", "10.6", "Coffee"]);
 }
 
 #[test]
 fn the_table_says_which_days_its_headings_stand_for() {
-    let report = report("late-flow", "Akello,Coffee,140,170,210,900,200\n");
+    let report = apiary(&save("late-flow", "Akello,Coffee,140,170,210,900,200\n"), "").report();
     assert!(report.contains(
         "(mid-flow is days 115 and 290, end of flow is days 165 and 345, dry season is days 205 and 20, \
          whatever the notes say)"
@@ -120,26 +61,8 @@ fn the_table_says_which_days_its_headings_stand_for() {
 
 #[test]
 fn mistakes_are_reported() {
-    assert_eq!(apiary(&[]).status.code(), Some(2));
-    let output = apiary(&["Cargo.toml"]);
-    assert_eq!(output.status.code(), Some(1));
-    assert!(String::from_utf8(output.stderr).unwrap().starts_with("Cargo.toml: line 1: expected"));
-}
-
-fn with_options(options: &str) -> Output {
-    apiary(&["notes.csv"].into_iter().chain(options.split_whitespace()).collect::<Vec<_>>())
-}
-
-fn answer(options: &str) -> String {
-    let output = with_options(options);
-    assert!(output.status.success() && output.stderr.is_empty());
-    String::from_utf8(output.stdout).unwrap()
-}
-
-/// Returns the risk of leaving this amount, in each future.
-fn risks(answer: &str, leave_kg: i64) -> Vec<String> {
-    let (_, table) = answer.split_once("How much to leave").unwrap();
-    row(table, &leave_kg.to_string()).split(' ').step_by(2).map(String::from).collect()
+    assert!(apiary("", "").refusal(2).starts_with("usage: "));
+    assert!(apiary("Cargo.toml", "").refusal(1).starts_with("Cargo.toml: line 1: expected"));
 }
 
 #[test]
@@ -151,13 +74,13 @@ fn the_last_line_says_how_much_to_leave() {
         ("--harvest 165,345 --lean 233-365:0", "No amount is safe enough."),
         ("--risk 100 --harvest 165,345 --lean 233-365:0", "Leave 0 kg."),
     ] {
-        assert_eq!(answer(options).lines().last(), Some(last_line), "{options}");
+        assert_eq!(apiary(SAMPLE_PATH, options).report().lines().last(), Some(last_line), "{options}");
     }
 }
 
 #[test]
 fn the_recommendation_takes_the_place_of_the_table_of_plans() {
-    let (usual, asked) = (answer(""), answer("--harvest 165,345"));
+    let [usual, asked] = ["", "--harvest 165,345"].map(|options| apiary(SAMPLE_PATH, options).report());
     let (first_year, _) = usual.split_once("Its second year").unwrap();
     let rest = asked.strip_prefix(first_year).unwrap();
     assert!(!rest.contains("end of flow"));
@@ -166,7 +89,7 @@ fn the_recommendation_takes_the_place_of_the_table_of_plans() {
 
 #[test]
 fn each_amount_is_shown_in_each_future() {
-    let text = answer("--harvest 165,345 --lean 346-110:25 --lean 233-365:50");
+    let text = apiary(SAMPLE_PATH, "--harvest 165,345 --lean 346-110:25 --lean 233-365:50").report();
     let (_, table) = text.split_once("How much to leave").unwrap();
     assert_eq!(row(table, "ordinary"), "346-110 at 25% 233-365 at 50%");
     assert_eq!(row(table, "17"), "5.9% 47.5 5.9% 47.5 3.8% 29.7");
@@ -179,12 +102,13 @@ fn each_amount_is_shown_in_each_future() {
 
 #[test]
 fn the_risk_with_no_harvest_is_shown() {
-    assert_eq!(row(&answer("--harvest 165,345 --lean 233-365:0"), "no harvest"), "0.0% 0.0 100.0%* 0.0");
+    let text = apiary(SAMPLE_PATH, "--harvest 165,345 --lean 233-365:0").report();
+    assert_eq!(row(&text, "no harvest"), "0.0% 0.0 100.0%* 0.0");
 }
 
 #[test]
 fn a_fatal_spell_is_not_called_safe() {
-    let text = answer("--harvest 60 --lean 331-86:0");
+    let text = apiary(SAMPLE_PATH, "--harvest 60 --lean 331-86:0").report();
     assert_eq!(text.lines().last(), Some("No amount is safe enough."));
     assert!(text.contains("for 756 days"));
     assert_eq!(risks(&text, 13), ["0.9%", "100.0%*"]);
@@ -199,7 +123,7 @@ fn the_colony_is_followed_for_a_year_from_the_last_visit_or_the_end_of_a_spell()
         ("--harvest 165 --lean 100-165:50", 470, "Leave 5 kg."),
         ("--harvest 165 --lean 100-166:50", 471, "Leave 5 kg."),
     ] {
-        let text = answer(options);
+        let text = apiary(SAMPLE_PATH, options).report();
         assert!(text.contains(&format!("for {day_count} days")), "{options}");
         assert_eq!(text.lines().last(), Some(last_line), "{options}");
     }
@@ -207,27 +131,21 @@ fn the_colony_is_followed_for_a_year_from_the_last_visit_or_the_end_of_a_spell()
 
 #[test]
 fn a_spell_that_outlasts_the_last_visit_has_its_own_risks() {
-    let text = answer("--harvest 165,345 --lean 346-110:25");
+    let text = apiary(SAMPLE_PATH, "--harvest 165,345 --lean 346-110:25").report();
     assert_eq!([16, 17].map(|kg| risks(&text, kg).remove(1)), ["11.9%*", "5.9%"]);
-}
-
-/// Returns the lines after the answer's last blank one, and checks that no warning is anywhere else.
-fn ending(answer: &str) -> Vec<&str> {
-    let (tables, ending) = answer.rsplit_once("\n\n").unwrap();
-    assert!(!tables.contains("Warning"));
-    ending.lines().collect()
 }
 
 #[test]
 fn a_spell_that_is_over_before_the_first_harvest_gets_a_warning() {
-    let text = answer("--harvest 55 --lean 60-110:10");
+    let text = apiary(SAMPLE_PATH, "--harvest 55 --lean 60-110:10").report();
     assert_eq!(risks(&text, 3)[1], "7.7%");
     assert_eq!(
         ending(&text),
         ["Warning: 60-110 at 10% is over before the first harvest, on day 55.", "Leave 3 kg."]
     );
 
-    let text = answer("--harvest 345,165 --lean 100-164:50 --lean 100-165:50 --lean 200-250:50");
+    let text = apiary(SAMPLE_PATH, "--harvest 345,165 --lean 100-164:50 --lean 100-165:50 --lean 200-250:50")
+        .report();
     assert_eq!(
         ending(&text).split_last().unwrap().1,
         ["Warning: 100-164 at 50% is over before the first harvest, on day 165."]
@@ -236,36 +154,38 @@ fn a_spell_that_is_over_before_the_first_harvest_gets_a_warning() {
 
 #[test]
 fn a_spell_that_begins_before_day_60_is_next_year_and_gets_no_warning() {
-    let text = answer("--harvest 55 --lean 56-110:10");
+    let text = apiary(SAMPLE_PATH, "--harvest 55 --lean 56-110:10").report();
     assert_eq!(risks(&text, 3)[1], "29.5%*");
     assert_eq!(ending(&text), ["Leave 5 kg."]);
 }
 
-/// Tries each spell that begins and ends near the caller's today or the new year, where slips are likeliest.
-fn check_warnings(visits: &[i64]) {
-    let edges = [59, 60, 61, 365, 1];
-    let spells: Vec<(i64, i64)> = edges.iter().flat_map(|&first| edges.map(|last| (first, last))).collect();
-    let harvest = visits.iter().map(i64::to_string).collect::<Vec<_>>().join(",");
-
-    // Turn the calendar from today, up to the morning of the first visit.
-    let year: Vec<i64> = (60..=365).chain(1..60).collect();
-    let (before, after) = year.split_at(year.iter().position(|day| visits.contains(day)).unwrap());
-    let is_over = format!("is over before the first harvest, on day {}.", after[0]);
-
-    for some in spells.chunks(4) {
-        let (mut options, mut warnings) = (format!("--harvest {harvest}"), Vec::new());
-        for (first, last) in some {
-            options += &format!(" --lean {first}-{last}:0");
-            if before.iter().skip_while(|&day| day != first).any(|day| day == last) {
-                warnings.push(format!("Warning: {first}-{last} at 0% {is_over}"));
-            }
-        }
-        assert_eq!(ending(&answer(&options)).split_last().unwrap().1, warnings, "{options}");
-    }
-}
-
 #[test]
 fn just_the_spells_that_end_before_any_visit_get_warnings_in_the_order_given() {
+    // Tries each spell that begins and ends near the caller's today or the new year, where slips are likeliest.
+    fn check_warnings(visits: &[i64]) {
+        let edges = [59, 60, 61, 365, 1];
+        let spells: Vec<(i64, i64)> =
+            edges.iter().flat_map(|&first| edges.map(|last| (first, last))).collect();
+        let harvest = visits.iter().map(i64::to_string).collect::<Vec<_>>().join(",");
+
+        // Turn the calendar from today, up to the morning of the first visit.
+        let year: Vec<i64> = (60..=365).chain(1..60).collect();
+        let (before, after) = year.split_at(year.iter().position(|day| visits.contains(day)).unwrap());
+        let is_over = format!("is over before the first harvest, on day {}.", after[0]);
+
+        for some in spells.chunks(4) {
+            let (mut options, mut warnings) = (format!("--harvest {harvest}"), Vec::new());
+            for (first, last) in some {
+                options += &format!(" --lean {first}-{last}:0");
+                if before.iter().skip_while(|&day| day != first).any(|day| day == last) {
+                    warnings.push(format!("Warning: {first}-{last} at 0% {is_over}"));
+                }
+            }
+            let text = apiary(SAMPLE_PATH, &options).report();
+            assert_eq!(ending(&text).split_last().unwrap().1, warnings, "{options}");
+        }
+    }
+
     std::thread::scope(|scope| {
         for visits in [&[60][..], &[61], &[59], &[1, 365]] {
             scope.spawn(move || check_warnings(visits));
@@ -276,8 +196,8 @@ fn just_the_spells_that_end_before_any_visit_get_warnings_in_the_order_given() {
 #[test]
 fn the_order_of_the_notes_does_not_change_the_advice() {
     let bananas = "Okello,Banana,1,300,365,40,25\nAuma,Banana,1,330,365,40,25\n";
-    let [first, last] = [[bananas, SAMPLE], [SAMPLE, bananas]]
-        .map(|notes| printed(&[&save("bananas", &notes.concat()), "--harvest", "345"]));
+    let [first, last] = [[bananas, SAMPLE_NOTES], [SAMPLE_NOTES, bananas]]
+        .map(|notes| apiary(&save("bananas", &notes.concat()), "--harvest 345").report());
     assert_eq!(ending(&first), ["Leave 4 kg."]);
     assert_eq!([3, 4].map(|kg| risks(&first, kg)), [["14.4%*"], ["7.2%"]]);
     assert_eq!(first, last);
@@ -286,8 +206,8 @@ fn the_order_of_the_notes_does_not_change_the_advice() {
 #[test]
 fn quotation_marks_do_not_make_another_plant() {
     let [plain, quoted, padded] = ["Eucalyptus", "\"Eucalyptus\"", "\" Eucalyptus \""].map(|name| {
-        let notes = format!("{SAMPLE}Okello,{name},100,135,170,750,100\n");
-        printed(&[&save("quoted", &notes), "--harvest", "165"])
+        let notes = format!("{SAMPLE_NOTES}Okello,{name},100,135,170,750,100\n");
+        apiary(&save("quoted", &notes), "--harvest 165").report()
     });
     assert_eq!(ending(&quoted), ["Leave 5 kg."]);
     assert_eq!(risks(&quoted, 4), ["11.7%*"]);
@@ -297,25 +217,25 @@ fn quotation_marks_do_not_make_another_plant() {
 #[test]
 fn a_note_with_no_plant_is_refused() {
     for name in ["", "\"\"", "\" \""] {
-        let path = save("no-plant", &SAMPLE.replace("Mugisha,Albizia,", &format!("Mugisha,{name},")));
-        let output = apiary(&[&path]);
-        assert_eq!((output.status.code(), output.stdout.len()), (Some(1), 0), "{name}");
+        let path = save("no-plant", &SAMPLE_NOTES.replace("Mugisha,Albizia,", &format!("Mugisha,{name},")));
         assert_eq!(
-            String::from_utf8(output.stderr).unwrap(),
-            format!("{path}: line 5: the plant has no name\n")
+            apiary(&path, "").refusal(1),
+            format!("{path}: line 5: the plant has no name\n"),
+            "{name}"
         );
     }
 }
 
 #[test]
 fn a_note_with_no_keeper_is_accepted() {
-    assert_eq!(report("no-keeper", &SAMPLE.replace("Mugisha,Albizia,", ",Albizia,")), answer(""));
+    let notes = SAMPLE_NOTES.replace("Mugisha,Albizia,", ",Albizia,");
+    assert_eq!(apiary(&save("no-keeper", &notes), "").report(), apiary(SAMPLE_PATH, "").report());
 }
 
 #[test]
 fn twelve_days_and_four_spells_are_accepted() {
     let options = format!("--harvest 1,2,3,4,5,6,7,8,9,10,59,365{}", " --lean 59-58:100".repeat(4));
-    assert!(answer(&options).contains("for 1093 days"));
+    assert!(apiary(SAMPLE_PATH, &options).report().contains("for 1093 days"));
 }
 
 #[test]
@@ -342,8 +262,6 @@ fn a_bad_option_gives_a_message_and_no_output() {
         "--risk 10",
         "--lean 346-110:25",
     ] {
-        let output = with_options(options);
-        assert_eq!(output.status.code(), Some(2), "{options}");
-        assert!(output.stdout.is_empty() && !output.stderr.is_empty(), "{options}");
+        assert!(!apiary(SAMPLE_PATH, options).refusal(2).is_empty(), "{options}");
     }
 }
