@@ -1,7 +1,7 @@
 //! Runs the caller as a beekeeper would.
 mod caller;
 
-use caller::{apiary, cut_and_risk, ending, on_day, risks, row, save, SAMPLE_NOTES, SAMPLE_PATH};
+use caller::{apiary, cut_and_risk, ending, on_day, risks, row, save, visit, SAMPLE_NOTES, SAMPLE_PATH};
 
 #[test]
 fn the_sample_notes_give_the_saved_report() {
@@ -51,18 +51,32 @@ fn a_capital_letter_does_not_make_another_plant() {
 }
 
 #[test]
+fn the_swarm_brings_no_honey_and_starves_at_once_if_little_is_in_flower() {
+    let notes: String = SAMPLE_NOTES.split_inclusive('\n').filter(|line| !line.contains("Albizia")).collect();
+    let report = apiary(&save("no-albizia", &notes), "").report();
+    assert_eq!(on_day(&report, "60"), ["3696", "0.0", "Banana, Black-jack, [LowStores], [NoOpenBrood]"]);
+}
+
+#[test]
+fn notes_that_hold_only_a_comment_are_accepted_and_nothing_is_safe() {
+    let path = save("only-a-comment", "# Nothing is in flower.\n");
+    let report = apiary(&path, "").report();
+    assert_eq!(on_day(&report, "60"), ["0", "0.0", "[NoBees]"]);
+    for timing in ["mid-flow", "end of flow", "dry season"] {
+        for leave_kg in [0, 5, 10, 15, 20] {
+            assert_eq!(cut_and_risk(&report, &format!("{timing} {leave_kg}"))[1], "100%");
+        }
+    }
+    assert_eq!(ending(&apiary(&path, "--harvest 165").report()), ["No amount is safe enough."]);
+}
+
+#[test]
 fn the_table_says_which_days_its_headings_stand_for() {
     let report = apiary(&save("late-flow", "Akello,Coffee,140,170,210,900,200\n"), "").report();
     assert!(report.contains(
         "(mid-flow is days 115 and 290, end of flow is days 165 and 345, dry season is days 205 and 20, \
          whatever the notes say)"
     ));
-}
-
-#[test]
-fn mistakes_are_reported() {
-    assert!(apiary("", "").refusal(2).starts_with("usage: "));
-    assert!(apiary("Cargo.toml", "").refusal(1).starts_with("Cargo.toml: line 1: expected"));
 }
 
 #[test]
@@ -104,6 +118,30 @@ fn each_amount_is_shown_in_each_future() {
 fn the_risk_with_no_harvest_is_shown() {
     let text = apiary(SAMPLE_PATH, "--harvest 165,345 --lean 233-365:0").report();
     assert_eq!(row(&text, "no harvest"), "0.0% 0.0 100.0%* 0.0");
+}
+
+#[test]
+fn the_risk_is_for_the_honey_that_stays_when_only_ripe_combs_are_cut() {
+    let text = apiary(SAMPLE_PATH, "--harvest 353").report();
+    assert_eq!(ending(&text), ["Leave 6 kg."]);
+    assert_eq!(risks(&text, 6), ["8.7%"]);
+    assert_eq!(visit(&text, 353).split(' ').nth(1), Some("7.9"));
+}
+
+#[test]
+fn a_visit_that_cuts_nothing_is_still_shown() {
+    let text = apiary(SAMPLE_PATH, "--harvest 165,166").report();
+    assert_eq!(ending(&text), ["Leave 5 kg."]);
+    assert_eq!(visit(&text, 166), "0.0 6.2 0.0 none");
+}
+
+#[test]
+fn a_risk_just_over_the_limit_never_looks_within_it() {
+    let text = apiary(SAMPLE_PATH, "--harvest 165 --risk 0").report();
+    assert_eq!(ending(&text), ["Leave 44 kg."]);
+    assert_eq!(visit(&text, 165), "0.0 45.8 0.0 none");
+    // This risk is 416 parts per million.
+    assert_eq!(risks(&text, 43), ["0.1%*"]);
 }
 
 #[test]
@@ -264,4 +302,41 @@ fn a_bad_option_gives_a_message_and_no_output() {
     ] {
         assert!(!apiary(SAMPLE_PATH, options).refusal(2).is_empty(), "{options}");
     }
+}
+
+#[test]
+fn a_bad_option_is_explained_above_the_usage_line() {
+    let usage =
+        "usage: apiary NOTES.csv [--harvest DAY,DAY... [--risk PERCENT] [--lean FIRST-LAST:PERCENT]...]";
+    for (options, why) in [
+        ("--harvest 366", r#""366" isn't a day of the year"#),
+        ("--harvest", "--harvest needs a value"),
+        ("--harvest 165 --harvest 345", "--harvest is given twice"),
+        ("--harvest 165 --risk 2.5", r#""2.5" isn't a whole percent from 0 to 100"#),
+        ("--harvest 165 --lean 233:50", r#""233:50" isn't a spell such as 346-110:25"#),
+        ("--risk 10", "--risk and --lean need --harvest"),
+    ] {
+        assert_eq!(apiary(SAMPLE_PATH, options).refusal(2), format!("{why}\n{usage}\n"));
+    }
+}
+
+#[test]
+fn mistakes_are_reported() {
+    assert!(apiary("", "").refusal(2).starts_with("usage: "));
+    assert!(apiary("Cargo.toml", "").refusal(1).starts_with("Cargo.toml: line 1: expected"));
+}
+
+#[test]
+fn a_missing_file_is_reported_unless_an_option_is_bad_too() {
+    assert!(apiary("missing.csv", "").refusal(1).starts_with("missing.csv: "));
+    assert!(apiary("missing.csv", "--harvest 0")
+        .refusal(2)
+        .starts_with("\"0\" isn't a day of the year\nusage: "));
+}
+
+#[test]
+fn a_comma_in_a_name_is_refused_even_in_quotation_marks() {
+    let path = save("comma", &SAMPLE_NOTES.replace("Mugisha,Albizia,", "Mugisha,\"Albizia, red\","));
+    let message = format!("{path}: line 5: expected keeper,plant,first,peak,last,honey,pollen\n");
+    assert_eq!(apiary(&path, "").refusal(1), message);
 }

@@ -77,6 +77,12 @@ pub fn risks(report: &str, leave_kg: i64) -> Vec<String> {
     row(table, &leave_kg.to_string()).split(' ').step_by(2).map(String::from).collect()
 }
 
+/// Returns what the recommended visit on this day cuts, leaves and costs in kg, and then its bars.
+pub fn visit(report: &str, day: i64) -> String {
+    let (_, table) = report.split_once("The recommended harvests").unwrap();
+    row(table, &day.to_string())
+}
+
 /// Returns the lines after the report's last blank one, and checks that no warning is anywhere else.
 pub fn ending(report: &str) -> Vec<&str> {
     let (tables, ending) = report.rsplit_once("\n\n").unwrap();
