@@ -4,7 +4,7 @@
 // library's own code calls that method too, because a release for Rust can't prove that code which
 // calls such an export gives the same answer each time.
 
-part by_hand, recommendation, risk, trial
+part by_hand, harvesting, recommendation, risk, starting, trial, views
 
 import ./colony/adults { Adults }
 import ./colony/ages { even_share, spread_evenly }
@@ -28,8 +28,6 @@ import ./colony/units {
 
 pub type Bars = Int where 1 <= it <= 200
 pub type Cells = Int where 1 <= it <= 100_000
-pub type Bees = Int where 1 <= it <= 1_000_000
-pub type Young = Int where 0 <= it <= 1_000_000
 
 // The defaults are for a Kenya top-bar hive, whose full comb holds about 2 kg of honey.
 pub data HiveSize {
@@ -38,91 +36,8 @@ pub data HiveSize {
   cells_per_comb: Cells = 6000,
 }
 
-// A swarm that's moving in, or the colony in a hive that has just been opened. Its queen is laying.
-pub data Start {
-  // The first day that it will live through.
-  day: DayOfYear,
-  adults: Bees,
-  // The full combs that are already built.
-  combs: Count = 0,
-  // The food that's already in those combs. The honey is sealed.
-  stores: Food = Food {},
-  // The young that are already in those combs. Each stage's are spread evenly over its days, as of
-  // the evening before the first day.
-  eggs: Young = 0,
-  larvae: Young = 0,
-  pupae: Young = 0,
-}
-
-fn Start.young_by_age(self, rates: Rates) -> List<Count> {
-  claim result.size == rates.growing_days()
-  claim result[..rates.egg_days].sum() == @eggs
-    and result[..rates.capping_age()].sum() == @eggs + @larvae
-    and result.sum() == @eggs + @larvae + @pupae
-  claim every age, count in result { count == @young_aged(age, rates) }
-
-  spread_evenly(@eggs, rates.egg_days)
-    + spread_evenly(@larvae, rates.larva_days)
-    + spread_evenly(@pupae, rates.pupa_days)
-}
-
-// The young of this age that the caller asked for.
-spec fn Start.young_aged(self, age: Int, rates: Rates) -> Int {
-  if age < rates.egg_days {
-    even_share(@eggs, rates.egg_days, age)
-  } else if age < rates.egg_days + rates.larva_days {
-    even_share(@larvae, rates.larva_days, age - rates.egg_days)
-  } else {
-    even_share(@pupae, rates.pupa_days, age - rates.egg_days - rates.larva_days)
-  }
-}
-
-pub type BadStart = more_combs_than_bars | stores_overflow | young_overflow
-
-BadStart is Shown {
-  fn text(self) -> Text {
-    match self {
-      :more_combs_than_bars => "the hive has fewer bars than starting combs"
-      :stores_overflow => "the starting stores don't fit in the starting combs"
-      :young_overflow => "the starting young don't fit in the starting combs"
-    }
-  }
-}
-
 // The bees at each stage of life.
 pub data Population { eggs: Count, larvae: Count, pupae: Count, adults: Count }
-
-// One bar's comb. Its cells are counted by what they hold.
-pub data CombView {
-  young_cells: Count,
-  pollen_cells: Count,
-  honey_cells: Count,
-  empty_cells: Count,
-  honey_mg: Mg,
-  // The part of the honey that's capped with wax.
-  sealed_mg: Mg,
-  is_ripe: Bool,
-}
-
-// Each food is shown in the fewest cells that would hold it.
-spec fn CombView.shows(self, comb: Comb) -> Bool {
-  @young_cells == comb.young.sum()
-    and 230 * (@pollen_cells - 1) < comb.pollen_mg <= 230 * @pollen_cells
-    and 330 * (@honey_cells - 1) < comb.honey_mg <= 330 * @honey_cells
-    and @honey_mg == comb.honey_mg
-    and @sealed_mg == comb.sealed_mg
-}
-
-pub type BadCut = no_such_bar(Int) | holds_young(Int)
-
-BadCut is Shown {
-  fn text(self) -> Text {
-    match self {
-      :no_such_bar(bar) => "the hive has no bar {bar}"
-      :holds_young(bar) => "the comb on bar {bar} holds young"
-    }
-  }
-}
 
 // What happened in one day, and how it left the colony.
 pub data Day {
@@ -228,98 +143,6 @@ spec fn Hive.adults_home(self, jobs: Jobs, gathered: Food) -> Int {
   max(fed - (jobs.nectar_foragers + jobs.pollen_foragers) * @rates.forager_loss_percent / 100, 0)
 }
 
-// Whether this bar's comb is ripe, by the caller's own `ripe_percent`.
-spec fn Hive.has_ripe_comb(self, bar: Int) -> Bool {
-  0 <= bar < @combs.bars.size and @combs.bars[bar].counts_as_ripe(@rates.ripe_percent)
-}
-
-// Whether these are all of the ripe bars and no others, each once, from the entrance backward.
-spec fn Hive.lists_ripe_bars(self, bars: [Int]) -> Bool {
-  (every bar in bars { @has_ripe_comb(bar) })
-    and (every bar in 0..@combs.bars.size { not @has_ripe_comb(bar) or bars.has(bar) })
-    and every at in 1..bars.size { bars[at - 1] < bars[at] }
-}
-
-// The hive keeps its own copy of the calendar.
-export fn Hive.new(calendar: Calendar, size: HiveSize, rates: Rates, start: Start) -> Hive
-    fails BadStart {
-  // **No bee from nowhere.**
-  claim if succeeds { result.adults.total() == start.adults }
-
-  // **The young that I gave.** They're refused only if they outnumber the starting cells.
-  spec given = start.eggs + start.larvae + start.pupae
-  claim (fails :young_overflow)
-    == (start.combs <= size.bars and given > start.combs * size.cells_per_comb)
-  claim if succeeds {
-    result.eggs() == start.eggs and result.larvae() == start.larvae and result.young() == given
-  }
-
-  claim if succeeds and given == 0 {
-    every comb in result.combs.bars {
-      every count in comb.young { count == 0 }
-    }
-  }
-
-  // **No early emergence.** None is older than its place in its stage makes it. From here on,
-  // `live_day` ages them a day at a time, and lets only the fully grown emerge.
-  claim if succeeds {
-    every age in 0..result.combs.growing_days {
-      result.combs.aged(age) == start.young_aged(age, rates)
-    }
-  }
-
-  // **No food from nowhere.**
-  claim if succeeds { result.stores() == start.stores }
-
-  // The other claims speak of the hive's calendar, rates and combs, which are the caller's.
-  claim if succeeds {
-    identical(result.calendar, calendar) and result.rates == rates and result.today == start.day
-  }
-
-  claim if succeeds {
-    result.combs.bars.size == size.bars and result.combs.full_size == size.cells_per_comb
-  }
-
-  // **No death of old age without a warning,** so not on the first day.
-  claim if succeeds and rates.adult_days >= 2 { result.adults.oldest() < result.adults.total() }
-
-  // A colony starts with no plans to swarm, and no risk behind it.
-  claim if succeeds {
-    result.swarming == :calm and result.upset_ppm == 0 and result.gone_ppm == 0
-  }
-
-  if start.combs > size.bars { fail :more_combs_than_bars }
-
-  var combs = Combs.new(size.bars, size.cells_per_comb, rates.growing_days())
-  _ = combs.build(start.combs * size.cells_per_comb)
-
-  // Every cell that's built is still empty.
-  prove every comb in combs.bars { comb.room() == comb.cells }
-  prove combs.room() == start.combs * size.cells_per_comb
-  prove every age in 0..=combs.growing_days { combs.younger_than(age) == 0 }
-
-  young = start.young_by_age(rates)
-  if combs.place_young(young) != young.sum() { fail :young_overflow }
-  if combs.store(start.stores) != start.stores { fail :stores_overflow }
-
-  combs.ripen(1)
-
-  // The combs now hold those young and no others.
-  prove every age in 0..=combs.growing_days { combs.younger_than(age) == young[..age].sum() }
-  prove every age in 0..combs.growing_days { combs.aged(age) == young[age] }
-  proof no_young_means_none_on_any_comb(combs)
-
-  // This step spares the prover a long search.
-  prove combs.honey() == start.stores.honey_mg and combs.pollen() == start.stores.pollen_mg
-  Hive {
-    calendar,
-    rates,
-    today: start.day,
-    combs,
-    adults: Adults.new(start.adults, rates.adult_days),
-  }
-}
-
 // The day that the colony will live through next.
 export fn Hive.today(self) -> DayOfYear { @today }
 
@@ -338,149 +161,6 @@ export fn Hive.population(self) -> Population {
     pupae: @combs.young_between(@rates.capping_age(), @rates.growing_days()),
     adults: @adults.count(),
   }
-}
-
-// Lists every bar, from bar 0 at the entrance to the back of the hive.
-export fn Hive.combs(self) -> List<CombView> {
-  // **One thing to a cell.**
-  claim result.size == @combs.bars.size
-  claim every bar, view in result {
-    view.young_cells + view.pollen_cells + view.honey_cells + view.empty_cells
-      == @combs.bars[bar].cells
-  }
-
-  // **The young are never harvested.**
-  claim every view in result {
-    if view.is_ripe { view.young_cells == 0 }
-  }
-
-  // Each view shows what its comb really holds.
-  claim every bar, view in result { view.shows(@combs.bars[bar]) }
-  claim every bar, view in result { view.is_ripe == @has_ripe_comb(bar) }
-
-  @combs.bars.map(comb => CombView {
-    young_cells: comb.young_cells(),
-    pollen_cells: comb.pollen_cells(),
-    honey_cells: comb.honey_cells(),
-    empty_cells: comb.empty_cells(),
-    honey_mg: comb.honey_mg,
-    sealed_mg: comb.sealed_mg,
-    is_ripe: comb.is_ripe(@rates.ripe_percent),
-  })
-}
-
-// Lists the bars whose combs are ready to harvest, whether or not the colony can spare them.
-export fn Hive.ripe_bars(self) -> List<Int> {
-  // **The young are never harvested.**
-  claim every bar in result { @combs.can_cut(bar) }
-
-  claim @lists_ripe_bars(result)
-
-  var ripe = List<Int>()
-  for bar, comb in @combs.bars {
-    if comb.is_ripe(@rates.ripe_percent) { ripe.push(bar) }
-  }
-
-  ripe
-}
-
-// Recommends ripe combs to cut today, so that at least `leave_mg` of honey stays in the hive, and
-// says what cutting them would do. Nothing is cut.
-export fn Hive.advise_harvest(self, leave_mg: Mg) -> Harvest {
-  // **The young are never harvested.**
-  claim every bar in result.bars {
-    @combs.can_cut(bar) and @combs.bars[bar].is_ripe(@rates.ripe_percent)
-  }
-
-  // **What I asked to leave is left,** but no ripe comb is left without need.
-  claim @combs.honey_on(result.bars) <= max(@combs.honey() - leave_mg, 0)
-  claim result.left.honey_mg >= min(leave_mg, @combs.honey())
-  claim every bar in 0..@combs.bars.size {
-    if @combs.bars[bar].is_ripe(@rates.ripe_percent) and not result.bars.has(bar) {
-      @combs.honey_on(result.bars) + @combs.bars[bar].honey_mg > @combs.honey() - leave_mg
-    }
-  }
-
-  var combs = copy @combs
-  cut_bars(edit combs, choose_bars(@combs, leave_mg, @rates), @rates)
-}
-
-// Cuts the combs on these bars, ripe or not. If any bar is refused, nothing is cut.
-export fn Hive.harvest(edit self, bars: [Int]) -> Harvest fails BadCut {
-  claim same as Hive.cut
-
-  @cut(bars)
-}
-
-fn Hive.cut(edit self, bars: [Int]) -> Harvest fails BadCut {
-  // **The young are never harvested.**
-  claim succeeds == every bar in bars { (old @combs).can_cut(bar) }
-  claim if fails { identical(self, old self) }
-  claim @combs.has_young_of(old @combs) and identical(@adults, old @adults)
-  claim if succeeds { result.bars == bars and result.left == @stores() }
-
-  // The named combs are cut whole, and nothing else changes but the bees' mood.
-  claim if succeeds { @combs.is_cut_from(old @combs, bars) }
-  claim identical(self, Hive { ..old self, combs: @combs, upset_ppm: @upset_ppm })
-
-  // **No risk without a warning.** A cut never makes the bees forget an earlier one.
-  claim @upset_ppm >= old @upset_ppm
-  claim if succeeds and result.rebuilding.cells > 0 { @upset_ppm > 0 }
-
-  // **No food from nowhere,** and no more is taken than those combs held.
-  claim if succeeds {
-    @combs.honey() == (old @combs).honey() - result.taken.honey_mg
-      and @combs.pollen() == (old @combs).pollen() - result.taken.pollen_mg
-      and result.taken.honey_mg <= (old @combs).honey_on(bars)
-  }
-
-  // **Cut wax is paid for,** at the price that `live_day` charges.
-  claim if succeeds {
-    @combs.cells() == (old @combs).cells() - result.rebuilding.cells
-      and result.rebuilding.honey_mg
-        == result.rebuilding.cells * @rates.cell_wax_mg * @rates.honey_per_wax
-  }
-
-  claim if succeeds {
-    result.rebuilding.is_priced_by(@rates)
-      and @combs.cells_to_rebuild == old @combs.cells_to_rebuild + result.rebuilding.cells
-  }
-
-  for bar in bars {
-    comb = @combs.bars.get(bar) else fail :no_such_bar(bar)
-    if comb.has_young() { fail :holds_young(bar) }
-  }
-
-  cells_before = @combs.built_cells()
-  cut = cut_bars(edit @combs, bars, @rates)
-  @upset_ppm = upset_by_cut(@upset_ppm, cut.rebuilding.cells, cells_before)
-  cut
-}
-
-// Cuts the combs that `advise_harvest` recommends.
-export fn Hive.harvest_leaving(edit self, leave_mg: Mg) -> Harvest {
-  claim same as Hive.cut_leaving
-
-  @cut_leaving(leave_mg)
-}
-
-fn Hive.cut_leaving(edit self, leave_mg: Mg) -> Harvest {
-  // **What I asked to leave is left.**
-  claim result.left.honey_mg == @combs.honey() >= min(leave_mg, (old @combs).honey())
-  claim @combs.honey() == (old @combs).honey() - result.taken.honey_mg
-  claim @combs.has_young_of(old @combs) and identical(@adults, old @adults)
-
-  // It does just what the advice said, so the advice's weights and prices are true too.
-  claim result == (old self).advise_harvest(leave_mg)
-  claim @combs.is_cut_from(old @combs, result.bars)
-  claim @combs.pollen() == (old @combs).pollen() - result.taken.pollen_mg
-  claim @combs.cells() == (old @combs).cells() - result.rebuilding.cells
-  claim result.rebuilding.is_priced_by(@rates)
-  claim @combs.cells_to_rebuild == old @combs.cells_to_rebuild + result.rebuilding.cells
-  claim identical(self, Hive { ..old self, combs: @combs, upset_ppm: @upset_ppm })
-  claim @upset_ppm >= old @upset_ppm
-
-  @cut(@advise_harvest(leave_mg).bars) catch _ { panic("advised combs can always be cut") }
 }
 
 // Takes the colony through today.

@@ -6,30 +6,6 @@ import ./samples {
   one_bloom, two_seasons,
 }
 
-test "a start that doesn't fit the hive is refused" {
-  size = HiveSize { bars: 2, cells_per_comb: 10 }
-  start = Start { day: 1, adults: 1, combs: 2, stores: Food { honey_mg: 20 * 330 } }
-  expect Hive.new(two_seasons(), size, Rates {}, start).stores() == start.stores
-  expect Hive.new(
-    two_seasons(),
-    size,
-    Rates {},
-    Start { ..start, combs: 3 },
-  ) fails :more_combs_than_bars
-  expect Hive.new(two_seasons(), size, Rates {}, Start { ..start, combs: 1 }) fails :stores_overflow
-}
-
-test "each bar starts with the oldest young that don't fit on the bars before it" (seed: u64) {
-  var rng = random.new(seed)
-  setup = draw_setup(edit rng)
-  bars = setup.hive().combs.bars
-  for at in 1..bars.size {
-    oldest = bars[at].young.find_last_where(count => count > 0) else continue
-    expect bars[at - 1].young_cells() == setup.size.cells_per_comb
-    expect bars[at - 1].young[..oldest].all(count => count == 0)
-  }
-}
-
 test "the first eggs become larvae, pupae and adults on time" {
   var hive = new_colony()
   days = live(edit hive, 20)

@@ -9,6 +9,9 @@ import ./hive { Day, Hive, HiveSize, Population, Start }
 
 pub const kg = 1_000_000
 
+// The honey in a full comb of the default size.
+pub const comb_mg = 6000 * 330
+
 fn bloom(plant: Str, days: (Int, Int, Int), honey_g: Int, pollen_g: Int) -> Bloom {
   Bloom {
     plant,

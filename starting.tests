@@ -1,11 +1,8 @@
 import random
-import ./colony/calendar { Bloom, Calendar }
-import ./colony/rates { Rates }
-import ./colony/units { Food }
-import ./hive { BadStart, Bees, Hive, HiveSize, Population, Question, Start, Young }
+import ./colony/calendar { Bloom }
 import ./samples {
   callers_colony, draw_setup, expect_every_bee_counted, in_callers_place, in_dearth, kg, lean_spell,
-  live, opened, opened_on_day_165,
+  live, opened, opened_on_day_165, two_seasons,
 }
 
 test "an opened hive has its young at the front, pollen beside them, and honey at the back" {
@@ -17,6 +14,17 @@ test "an opened hive has its young at the front, pollen beside them, and honey a
     == [(6000, 0, 0), (6000, 0, 0), (6000, 0, 0), (1000, 4348, 0), (0, 0, 100_000)]
   expect hive.ripe_bars() == [5, 6, 7, 8, 9]
   expect hive.duplicate().harvest([3]) fails :holds_young(3)
+}
+
+test "each bar starts with the oldest young that don't fit on the bars before it" (seed: u64) {
+  var rng = random.new(seed)
+  setup = draw_setup(edit rng)
+  bars = setup.hive().combs.bars
+  for at in 1..bars.size {
+    oldest = bars[at].young.find_last_where(count => count > 0) else continue
+    expect bars[at - 1].young_cells() == setup.size.cells_per_comb
+    expect bars[at - 1].young[..oldest].all(count => count == 0)
+  }
 }
 
 test "the starting young are nursed and fed, and grow up" {
@@ -119,6 +127,19 @@ test "a colony that's entered afresh can be told to leave too little, long after
   })
 
   expect entered.recommend(question).recommended?.leave_mg == 4 * kg
+}
+
+test "a start that doesn't fit the hive is refused" {
+  size = HiveSize { bars: 2, cells_per_comb: 10 }
+  start = Start { day: 1, adults: 1, combs: 2, stores: Food { honey_mg: 20 * 330 } }
+  expect Hive.new(two_seasons(), size, Rates {}, start).stores() == start.stores
+  expect Hive.new(
+    two_seasons(),
+    size,
+    Rates {},
+    Start { ..start, combs: 3 },
+  ) fails :more_combs_than_bars
+  expect Hive.new(two_seasons(), size, Rates {}, Start { ..start, combs: 1 }) fails :stores_overflow
 }
 
 test "young that don't fit in the starting combs are refused, and none is dropped" {
