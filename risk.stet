@@ -2,27 +2,6 @@
 
 part of hive
 
-// Whether these are the foragers of a day with no builders. Honey has no say in them.
-spec fn Hive.sends_foragers(self, jobs: Jobs, offer: Food) -> Bool {
-  pollen_goal = @larvae_due() * @rates.larva_pollen_mg + 40 * @adults_due()
-  for_pollen =
-    (pollen_goal - @combs.pollen()).clamp(0, offer.pollen_mg).ceil_div(@rates.forager_pollen_mg)
-  for_nectar = offer.honey_mg.ceil_div(@rates.forager_honey_mg)
-  foragers = min(@adults_due() - jobs.nurses, for_nectar + for_pollen)
-  jobs.nurses == min(@adults_due(), @larvae_due().ceil_div(@rates.larvae_per_nurse))
-    and jobs.pollen_foragers == min(for_pollen, max(foragers / 3, foragers - for_nectar))
-    and jobs.nectar_foragers == foragers - jobs.pollen_foragers
-}
-
-// The eggs that the queen would lay on this day, given room, once everyone has eaten.
-spec fn Hive.eggs_due_on(self, day: Day, offer: Food) -> Int {
-  if @swarming is :awaiting_queen(_) { return 0 }
-
-  honey_mg = max(@combs.honey() - day.eaten.honey_mg, 0)
-  pollen_mg = max(@combs.pollen() - day.eaten.pollen_mg, 0)
-  eggs_due(day.population.adults, honey_mg, pollen_mg, offer, day.gathered, @rates)
-}
-
 // Whether the two colonies are the same but for their honey, and where their food is kept.
 spec fn Hive.has_less_honey_than(self, other: Hive) -> Bool {
   @combs.honey() <= other.combs.honey()
