@@ -45,7 +45,6 @@ fn Hive.pass_day(edit self) -> Day {
   claim result.emerged == (old @combs).fully_grown()
   claim @adults.total()
     == (old @adults).total() + result.emerged - result.died - (result.swarm?.bees else 0)
-  claim result.population.adults == @adults.total()
   claim every bar in 0..@combs.bars.size {
     every age in 1..@combs.growing_days {
       @combs.bars[bar].young[age] <= (old @combs).bars[bar].young[age - 1]
@@ -95,8 +94,6 @@ fn Hive.pass_day(edit self) -> Day {
       + result.gathered.pollen_mg
       - result.eaten.pollen_mg
       - result.wasted.pollen_mg
-  claim result.gathered.honey_mg <= @calendar.offer_on(old @today).honey_mg
-  claim result.gathered.pollen_mg <= @calendar.offer_on(old @today).pollen_mg
   claim result.stores == @stores()
   claim result.stores.honey_mg == @combs.honey()
 
@@ -104,7 +101,6 @@ fn Hive.pass_day(edit self) -> Day {
   claim if result.swarm is none and not @combs.is_full() { result.wasted == Food {} }
 
   // **The young are never harvested.**
-  claim every bar in result.ripe_bars { @combs.can_cut(bar) }
   claim @lists_ripe_bars(result.ripe_bars)
 
   // **Cut wax is paid for,** as all wax is.

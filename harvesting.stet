@@ -66,12 +66,7 @@ fn Hive.cut(edit self, bars: [Int]) -> Harvest fails BadCut {
   // **Cut wax is paid for,** at the price that `live_day` charges.
   claim if succeeds {
     @combs.cells() == (old @combs).cells() - result.rebuilding.cells
-      and result.rebuilding.honey_mg
-        == result.rebuilding.cells * @rates.cell_wax_mg * @rates.honey_per_wax
-  }
-
-  claim if succeeds {
-    result.rebuilding.is_priced_by(@rates)
+      and result.rebuilding.is_priced_by(@rates)
       and @combs.cells_to_rebuild == old @combs.cells_to_rebuild + result.rebuilding.cells
   }
 

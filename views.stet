@@ -67,8 +67,6 @@ export fn Hive.combs(self) -> List<CombView> {
 // Lists the bars whose combs are ready to harvest, whether or not the colony can spare them.
 export fn Hive.ripe_bars(self) -> List<Int> {
   // **The young are never harvested.**
-  claim every bar in result { @combs.can_cut(bar) }
-
   claim @lists_ripe_bars(result)
 
   var ripe = List<Int>()

@@ -144,14 +144,8 @@ fn Outlook.shortage_percent(self, rates: Rates) -> Int {
   100 - expected_mg * 100 / reserve_mg
 }
 
-// **No risk without a warning.** All else being equal, less honey never looks safer.
-pub proof fn less_honey_is_never_safer(outlook: Outlook, less_mg: Mg, rates: Rates) {
-  require less_mg <= outlook.honey_mg
-  claim Outlook { ..outlook, honey_mg: less_mg }.departure(rates).chance_ppm
-    >= outlook.departure(rates).chance_ppm
-}
-
-// Nor does starving, or having no open brood.
+// **No risk without a warning.** All else being equal, less honey never looks safer. Nor does
+// starving, or having no open brood.
 pub proof fn worse_is_never_safer(worse: Prospects, better: Prospects, rates: Rates) {
   require worse.honey_mg >= 0
     and better.honey_mg >= 0

@@ -83,8 +83,6 @@ pub fn cut_bars(edit combs: Combs, bars: [Int], rates: Rates) -> Harvest {
   claim combs.honey() == (old combs).honey() - result.taken.honey_mg
   claim combs.pollen() == (old combs).pollen() - result.taken.pollen_mg
   claim combs.cells() == (old combs).cells() - result.rebuilding.cells
-  claim result.rebuilding.honey_mg
-    == result.rebuilding.cells * rates.cell_wax_mg * rates.honey_per_wax
   claim result.taken.honey_mg <= (old combs).honey_on(bars)
   claim result.rebuilding.is_priced_by(rates)
   claim combs.cells_to_rebuild == old combs.cells_to_rebuild + result.rebuilding.cells
