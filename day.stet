@@ -40,144 +40,22 @@ export fn Hive.live_day(edit self) -> Day {
 }
 
 fn Hive.pass_day(edit self) -> Day {
-  // **No bee from nowhere.** Only fully grown young become adults, and the young of each age were a
-  // day younger yesterday, on the same comb.
-  claim result.emerged == (old @combs).fully_grown()
-  claim @adults.total()
-    == (old @adults).total() + result.emerged - result.died - (result.swarm?.bees else 0)
-  claim every bar in 0..@combs.bars.size {
-    every age in 1..@combs.growing_days {
-      @combs.bars[bar].young[age] <= (old @combs).bars[bar].young[age - 1]
-    }
-  }
-
-  // The only new young are the eggs that the queen laid, and none vanish unreported.
-  claim @young() == (old self).young() + result.eggs_laid - result.young_lost - result.emerged
-  claim result.eggs_laid <= @rates.eggs_per_day
-  claim @has_population(result.population)
-
-  // Everyone who's alive tonight has eaten, and each larva had a nurse.
-  claim result.eaten.honey_mg
-    >= (@adults.total() + (result.swarm?.bees else 0)) * @rates.adult_honey_mg
-      + result.population.larvae * @rates.larva_honey_mg
-  claim result.eaten.pollen_mg >= result.population.larvae * @rates.larva_pollen_mg
-  claim result.population.larvae <= result.jobs.nurses * @rates.larvae_per_nurse
-  claim if @adults.total() == 0 { @young() == 0 }
-
-  // Adults die only of age, of hunger or in the field. While the honey lasts, larvae die only for
-  // lack of pollen or nurses.
-  spec starved = (old self).would_starve(result.gathered)
-  spec larvae_fed = (old self).larvae_fed(result.gathered)
-  spec came_home = (old self).adults_home(result.jobs, result.gathered)
-  claim @adults.total() + (result.swarm?.bees else 0) == came_home
-  claim if not starved {
-    result.eaten.honey_mg
-        == (old self).adults_due() * @rates.adult_honey_mg + larvae_fed * @rates.larva_honey_mg
-      and result.eaten.pollen_mg == larvae_fed * @rates.larva_pollen_mg
-  }
-
-  claim if not starved and came_home > 0 {
-    @larvae() == larvae_fed
-      and @eggs() == (old @combs).younger_than(@rates.egg_days - 1) + result.eggs_laid
-  }
-
-  // **No food from nowhere.**
-  claim @combs.honey()
-    == (old @combs).honey()
-      + result.gathered.honey_mg
-      - result.eaten.honey_mg
-      - result.wasted.honey_mg
-      - result.wax_honey_mg
-      - (result.swarm?.honey_mg else 0)
-  claim @combs.pollen()
-    == (old @combs).pollen()
-      + result.gathered.pollen_mg
-      - result.eaten.pollen_mg
-      - result.wasted.pollen_mg
-  claim result.stores == @stores()
-  claim result.stores.honey_mg == @combs.honey()
-
-  // Food is wasted only when no cell is empty, though a swarm may then empty some.
-  claim if result.swarm is none and not @combs.is_full() { result.wasted == Food {} }
+  // day_rules.stet has the rules on each subject.
+  claim result.keeps_rules_of_growth(old self, self)
+  claim result.keeps_rules_of_feeding(old self, self)
+  claim result.keeps_rules_of_stores(old self, self)
+  claim result.keeps_rules_of_jobs(old self)
+  claim result.keeps_rules_of_wax(old self, self)
+  claim result.keeps_rules_of_laying(old self, self)
+  claim result.keeps_rules_of_swarming(old self, self)
+  claim result.keeps_rules_of_risk(old self, self)
 
   // **The young are never harvested.**
   claim @lists_ripe_bars(result.ripe_bars)
 
-  // **Cut wax is paid for,** as all wax is.
-  claim @combs.cells() == (old @combs).cells() + result.cells_built
-  claim result.wax_honey_mg == result.cells_built * @rates.cell_wax_mg * @rates.honey_per_wax
-  claim result.still_to_rebuild.is_priced_by(@rates)
-  claim result.still_to_rebuild.cells
-    == @combs.cells_to_rebuild
-    == max(old @combs.cells_to_rebuild - result.cells_built, 0)
-
-  // Comb is built only from the day's spare nectar, and no work is done without bees to do it.
-  claim result.wax_honey_mg <= max(result.gathered.honey_mg - result.eaten.honey_mg, 0)
-  claim result.cells_built * @rates.cell_wax_mg <= result.jobs.builders * @rates.builder_wax_mg
-  spec on_offer = (old @calendar).offer_on(old @today)
-  claim result.gathered.honey_mg
-    == min(on_offer.honey_mg, result.jobs.nectar_foragers * @rates.forager_honey_mg)
-  claim result.gathered.pollen_mg
-    == min(on_offer.pollen_mg, result.jobs.pollen_foragers * @rates.forager_pollen_mg)
-  claim result.jobs.nurses + result.jobs.builders + result.jobs.foragers()
-    <= (old @adults).total() + result.emerged
-
-  // Nobody starves while others stay home to build, and builders have comb to show for their day.
-  // The wax that's short of a whole cell is let off, and so is the last builder's.
-  claim if starved { result.jobs.builders == 0 }
-  claim (result.jobs.builders - 1) * @rates.builder_wax_mg
-    < (result.cells_built + 1) * @rates.cell_wax_mg
-
-  // The bees forage and lay as their honey allows, whenever room is no object.
-  claim if result.jobs.builders == 0 { (old self).sends_foragers(result.jobs, on_offer) }
-  claim if result.swarm is none {
-    result.eggs_laid <= (old self).eggs_due_on(result, on_offer)
-      and (result.eggs_laid == (old self).eggs_due_on(result, on_offer) or @combs.is_full())
-  }
-
-  // A swarm leaves only after its last warning, and never on a day when young died. It takes 30 mg
-  // of honey for each bee, or else all that there is.
-  claim if result.swarm is some(swarm) {
-    old @swarming is :queen_cells(days)
-      and days <= 1
-      and result.young_lost == 0
-      and swarm.honey_mg == min(30 * swarm.bees, swarm.honey_mg + @combs.honey())
-  }
-
-  // Every swarm has the old queen in it, at the least.
-  claim if result.swarm is some(swarm) { swarm.bees > 0 }
-
-  // **No queens in a famine.**
-  claim if starved {
-    result.swarm is none and result.swarming is not :queen_cells(_)
-  }
-
-  claim if result.young_lost > 0 { result.swarming is not :queen_cells(_) }
-  claim if old @swarming is :awaiting_queen(_) { result.eggs_laid == 0 }
-  claim result.swarming == @swarming
-
   // The calendar moves on by one day, and the caller's settings are kept.
   claim result.day == old @today and @today == if result.day == 365 { 1 } else { result.day + 1 }
   claim identical(@calendar, old @calendar) and @rates == old @rates
-
-  // **No risk without a warning.**
-  claim result.gone_ppm == @gone_ppm >= old @gone_ppm
-  claim if not result.departure.warns_of_risk() {
-    result.departure.chance_ppm == 0 and @gone_ppm == old @gone_ppm
-  }
-
-  // **No death of old age without a warning.** These adults will all die of age tomorrow.
-  claim if @rates.adult_days >= 2 and @adults.oldest() == @adults.total() > 0 {
-    result.departure.signs.has(:dwindling)
-  }
-
-  claim result.departure.signs.has(:dwindling)
-    == (@adults.total() > 0 and @adults.have_all_lived_half(@rates.adult_days))
-
-  // The risk is that of the bees, the stores and the flow that the day reports, and none is left
-  // out of the running total.
-  claim result.departure.follows_from(result.prospects(starved, old @upset_ppm, @rates), @rates)
-  claim @gone_ppm == either(old @gone_ppm, result.departure.chance_ppm)
 
   day = @today
   @today = day_after(day)

@@ -158,11 +158,3 @@ spec fn Hive.accounts_for(self, trial: Trial, plan: [Visit], day_count: TrialDay
 spec fn Visited.respects_reserve(self) -> Bool {
   @harvest.taken.honey_mg == 0 or @harvest.left.honey_mg >= @visit.leave_mg
 }
-
-spec fn Day.honey_gained(self) -> Int {
-  @gathered.honey_mg
-    - @eaten.honey_mg
-    - @wasted.honey_mg
-    - @wax_honey_mg
-    - (@swarm?.honey_mg else 0)
-}
