@@ -24,11 +24,11 @@ fn lean_calendar(calendar: Calendar, spell: LeanSpell) -> Calendar? {
 }
 
 // Makes those of the plan's visits that fall today, in the order that they're listed.
-spec fn ByHand.visiting(self, plan: [Visit]) -> ByHand? {
+spec fn ByHand.after_visits(self, plan: [Visit]) -> ByHand? {
   claim if result is some(after) { identical(after.days, @days) }
 
   visit = plan.last() else return self
-  before = try @visiting(plan[..plan.size - 1])
+  before = try @after_visits(plan[..plan.size - 1])
   if visit.day != before.hive.today { return before }
 
   (hive, harvest) = try before.hive.after_harvest(visit.leave_mg)
@@ -39,7 +39,7 @@ spec fn ByHand.visiting(self, plan: [Visit]) -> ByHand? {
 spec fn Hive.by_hand(
   self,
   plan: [Visit],
-  visiting: Visiting,
+  recurrence: Recurrence,
   day_count: Int,
   spell: LeanSpell?,
 ) -> ByHand? {
@@ -49,10 +49,15 @@ spec fn Hive.by_hand(
     return ByHand { hive: Hive { ..self, gone_ppm: 0 }, days: [], visits: [] }
   }
 
-  before = try @by_hand(plan, visiting, day_count - 1, spell)
+  before = try @by_hand(plan, recurrence, day_count - 1, spell)
   calendar = try @calendar_on(day_count - 1, spell)
   dawn = ByHand { ..before, hive: Hive { ..before.hive, calendar } }
-  morning = try if visiting == :yearly or day_count <= 365 { dawn.visiting(plan) } else { dawn }
+  morning = try if recurrence == :yearly or day_count <= 365 {
+    dawn.after_visits(plan)
+  } else {
+    dawn
+  }
+
   (hive, day) = try morning.hive.after_day()
   ByHand { hive, days: morning.days + [day], visits: morning.visits }
 }

@@ -24,7 +24,8 @@ test "leaving less honey means lower stores, and more chance of losing the colon
   expect generous.gone_ppm < 100_000 and stripped.gone_ppm > 500_000
 }
 
-// Rule 7 compares single days, and README.md gives these figures to show that.
+// "Less honey never looks safer" compares single days, and README.md gives these figures to show
+// that.
 test "over a year, leaving more honey isn't always safer" {
   expect [2, 4].map(leave_kg => year_with([145, 315], leave_kg).gone_ppm / 10_000) == [75, 77]
 }

@@ -4,8 +4,8 @@ part of hive
 
 pub type TrialDays = Int where 1 <= it <= 36_500
 
-// On the morning of this day, every year, the beekeeper cuts the combs that `advise_harvest`
-// recommends.
+// On the morning of this day, the beekeeper cuts the combs that `advise_harvest` recommends. A
+// plan's visits come every year, and a recommendation's come once.
 pub data Visit { day: DayOfYear, leave_mg: Mg }
 
 // A visit that was made, and what it cut, which may be nothing.
@@ -58,24 +58,24 @@ export fn Hive.try_plan_in_spell(
 }
 
 // Whether a visit is made each time that its day comes, or only the first time.
-type Visiting = yearly | once
+type Recurrence = yearly | once
 
 fn Hive.run_trial(
   self,
   plan: [Visit],
-  visiting: Visiting,
+  recurrence: Recurrence,
   day_count: TrialDays,
   spell: LeanSpell?,
 ) -> Trial {
   claim @accounts_for(result, plan, day_count)
-  claim result.agrees_with(@by_hand(least_first(plan), visiting, day_count, spell))
+  claim result.agrees_with(@by_hand(least_first(plan), recurrence, day_count, spell))
 
   in_order = least_first(plan)
   var hive = Hive { ..self, gone_ppm: 0 }
   var days = List<Day>(), visits = List<Visited>(), expected_mg: Mg = 0
   for lived in 0..day_count {
     invariant days.size == lived
-    invariant is_at(@by_hand(in_order, visiting, lived, spell), hive, days, visits)
+    invariant is_at(@by_hand(in_order, recurrence, lived, spell), hive, days, visits)
     invariant identical(@calendar_on(lived - 1, spell), hive.calendar)
     invariant every made in visits { made.respects_reserve() and plan.has(made.visit) }
     invariant hive.gone_ppm == 0 or any day in days { day.departure.warns_of_risk() }
@@ -100,7 +100,7 @@ fn Hive.run_trial(
       invariant hive.combs.honey() + visits.sum(made => made.harvest.taken.honey_mg)
         == dawn.hive.combs.honey() + dawn.visits.sum(made => made.harvest.taken.honey_mg)
       invariant is_at(
-        if visiting == :yearly or lived < 365 { dawn.visiting(in_order[..at]) } else { dawn },
+        if recurrence == :yearly or lived < 365 { dawn.after_visits(in_order[..at]) } else { dawn },
         hive,
         days,
         visits,
@@ -108,7 +108,7 @@ fn Hive.run_trial(
       invariant identical(hive.calendar, dawn.hive.calendar)
       invariant every made in visits { made.respects_reserve() and plan.has(made.visit) }
 
-      if visit.day != hive.today or (visiting == :once and lived >= days_in_year) { continue }
+      if visit.day != hive.today or (recurrence == :once and lived >= days_in_year) { continue }
 
       cut = hive.cut_leaving(visit.leave_mg)
       there_ppm = if hive.adults.count() == 0 { 0 } else { certain - hive.gone_ppm }

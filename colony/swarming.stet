@@ -5,10 +5,14 @@ import ./units { Count, Mg }
 
 // How near the colony is to swarming.
 pub type Swarming =
+  // No swarm is being prepared. Even a full hive is calm if its colony is weak, or has no nectar to
+  // spare.
   | calm
-  // The colony is short of room, but can't raise a queen today.
+  // A strong colony is short of room and has nectar to spare, but can't raise a queen today,
+  // because no egg was laid or some young died.
   | crowded
-  // New queens are being raised, and a swarm will leave in this many days unless room is made.
+  // New queens are being raised, and a swarm will leave in this many days. It's called off if room
+  // is made, the colony grows too weak, a day has no nectar to spare, or any young die.
   | queen_cells(Count)
   // A swarm has left with the old queen. No eggs will be laid for this many more days.
   | awaiting_queen(Count)
@@ -32,7 +36,8 @@ pub data Conditions {
 // A swarming bee fills up with about this much honey.
 pub const honey_per_swarming_bee_mg = 30
 
-fn Conditions.is_crowded(self, rates: Rates) -> Bool {
+// Whether nectar is to spare, the colony is strong enough to divide, and its hive is crowded.
+fn Conditions.favor_swarming(self, rates: Rates) -> Bool {
   @has_spare_nectar
     and @adults >= rates.swarming_adults
     and @would_leave > 0
@@ -54,7 +59,7 @@ pub fn Swarming.next(self, conditions: Conditions, rates: Rates) -> Swarming {
     return if days > 1 { :awaiting_queen(days - 1) } else { :calm }
   }
 
-  if not conditions.is_crowded(rates) { return :calm }
+  if not conditions.favor_swarming(rates) { return :calm }
   if conditions.has_lost_young { return :crowded }
 
   match self {
