@@ -1,7 +1,7 @@
 // Turns flowering times into the food that's on offer on each day of the year.
 
 import ./rates { Percent }
-import ./units { DayOfYear, Food, Mg, days_in_year }
+import ./units { DayOfYear, Food, Mg, days_in_year, days_until }
 
 // What a plant offers one colony in a day, in milligrams. The limit is a tonne.
 pub type Yield = Int where 0 <= it <= 1_000_000_000
@@ -106,12 +106,10 @@ export fn Calendar.plants_on(self, day: DayOfYear) -> List<Text> {
   Set.of(@blooms.filter(bloom => bloom.covers(day)).map(bloom => bloom.plant)).keys()
 }
 
-fn Bloom.days_until(self, day: DayOfYear) -> Int { (day - @first_day).floor_mod(days_in_year) }
-
 fn Bloom.covers(self, day: DayOfYear) -> Bool {
   claim result == @flowers_on(day)
 
-  @days_until(day) <= @days_until(@last_day)
+  days_until(@first_day, day) <= days_until(@first_day, @last_day)
 }
 
 fn Bloom.share(self, peak_yield: Yield, day: DayOfYear) -> Mg {
@@ -119,7 +117,9 @@ fn Bloom.share(self, peak_yield: Yield, day: DayOfYear) -> Mg {
 
   if not @covers(day) { return 0 }
 
-  (now, peak, last) = (@days_until(day), @days_until(@peak_day), @days_until(@last_day))
+  now = days_until(@first_day, day)
+  peak = days_until(@first_day, @peak_day)
+  last = days_until(@first_day, @last_day)
   if now <= peak { return peak_yield * (now + 1) / (peak + 1) }
   peak_yield * (last - now + 1) / (last - peak + 1)
 }
