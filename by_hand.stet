@@ -5,8 +5,10 @@ part of hive
 // A hive, and the reports of the days and the visits that brought it here.
 spec data ByHand { hive: Hive, days: [Day], visits: [Visited] }
 
-// A claim can't make a call that edits its argument, so these make the real calls on a copy. To a
-// proof, their result is none if the call doesn't return.
+// A claim can't make a call that edits its argument, so these two make the real calls on a copy.
+// Their results are optional because a spec function can't suppose that ordinary code returns. To a
+// proof, an optional result is none if the call doesn't, and otherwise the call's claims hold of
+// it.
 fn Hive.after_day(self) -> (Hive, Day)? {
   var hive = copy self
   day = hive.live_day()
@@ -17,10 +19,6 @@ fn Hive.after_harvest(self, leave_mg: Mg) -> (Hive, Harvest)? {
   var hive = copy self
   harvest = hive.harvest_leaving(leave_mg)
   (hive, harvest)
-}
-
-fn lean_calendar(calendar: Calendar, spell: LeanSpell) -> Calendar? {
-  calendar.scaled_to(spell.percent)
 }
 
 // Makes those of the plan's visits that fall today, in the order that they're listed.
@@ -68,6 +66,12 @@ spec fn Hive.calendar_on(self, days_ahead: Int, spell: LeanSpell?) -> Calendar? 
   } else {
     @calendar
   }
+}
+
+// `scaled_to` may overflow, and a spec function can't suppose that it returns. To a proof, this
+// optional result is none if it doesn't, and otherwise the claims of `scaled_to` hold of it.
+fn lean_calendar(calendar: Calendar, spell: LeanSpell) -> Calendar? {
+  calendar.scaled_to(spell.percent)
 }
 
 // Whether a trial that's under way has got to the same place.

@@ -1,6 +1,6 @@
 // The rules that every day keeps, one subject at a time, each followed by the terms that it uses.
 // `Hive.pass_day` claims them all. They compare the day's report with the hive at dawn and at dusk,
-// and are kept apart from the code that they check.
+// and are kept apart from the code that they check, so they write out its constants as numbers.
 
 part of hive
 
@@ -118,7 +118,9 @@ spec fn Day.keeps_rules_of_jobs(self, dawn: Hive) -> Bool {
     })
 }
 
-// Whether these are the foragers of a day with no builders. Honey has no say in them.
+// Whether these are the foragers of a day with no builders. Honey has no say in them. They want the
+// larvae's pollen and 40 mg in store for each adult, and pollen is sure of a third of them. The 40
+// is written out, so that a slip in `pollen_store_per_adult_mg` fails the proof.
 spec fn Hive.sends_foragers(self, jobs: Jobs, offer: Food) -> Bool {
   pollen_goal = @larvae_due() * @rates.larva_pollen_mg + 40 * @adults_due()
   for_pollen =

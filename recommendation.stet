@@ -219,5 +219,7 @@ spec fn Hive.leaving_by_hand(
   @by_hand(try question.known_plan(leave_mg), :once, day_count, question.spell_in(future))
 }
 
-// To a proof, this is none if the calls don't return.
+// A spec function can't suppose that `plan` and `least_first` return. To a proof, this optional
+// result is none if they don't, so a claim that finds a plan here is about the one that they really
+// made.
 fn Question.known_plan(self, leave_mg: Mg) -> List<Visit>? { least_first(@plan(leave_mg)) }

@@ -14,7 +14,8 @@ pub data CombView {
   is_ripe: Bool,
 }
 
-// Each food is shown in the fewest cells that would hold it.
+// Each food is shown in the fewest cells that would hold it, at 230 mg of pollen or 330 mg of honey
+// to a cell. Those are written out, so that a slip in the code's constants fails the proof.
 spec fn CombView.shows(self, comb: Comb) -> Bool {
   @young_cells == comb.young.sum()
     and 230 * (@pollen_cells - 1) < comb.pollen_mg <= 230 * @pollen_cells

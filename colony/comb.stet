@@ -2,6 +2,8 @@
 
 import ./units { Count, Mg }
 
+// What one cell holds. Spec functions write these out as 330 and 230, so that a slip here fails a
+// proof, and doesn't change the code and its claims together.
 pub const honey_per_cell_mg = 330
 pub const pollen_per_cell_mg = 230
 
@@ -39,7 +41,8 @@ pub fn Comb.empty_cells(self) -> Count {
   @cells - @young_cells() - @pollen_cells() - @honey_cells()
 }
 
-// The empty cells, in numbers that can't overflow.
+// The empty cells, in numbers that can't overflow. A cell holds 230 mg of pollen or 330 mg of
+// honey. This and `is_full` don't use the constants, since they check the code that does.
 pub spec fn Comb.room(self) -> Int {
   @cells - @young.sum() - @pollen_mg.ceil_div(230) - @honey_mg.ceil_div(330)
 }
@@ -52,7 +55,8 @@ pub spec fn Comb.younger_than(self, age: Int) -> Int { @young[..age.clamp(0, @yo
 
 pub fn Comb.has_young(self) -> Bool { @young.any(count => count > 0) }
 
-// The rule for ripeness, as NOTES.md gives it. It's kept apart from the code that it checks.
+// The rule for ripeness, as NOTES.md gives it. It's kept apart from the code that it checks, and so
+// it writes out the 330 mg of honey that a cell holds.
 pub spec fn Comb.counts_as_ripe(self, ripe_percent: Int) -> Bool {
   (every count in @young { count == 0 })
     and @sealed_mg > 0

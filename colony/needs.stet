@@ -39,6 +39,9 @@ pub fn Census.is_starving(self, gathered: Food, rates: Rates) -> Bool {
 pub fn Census.jobs_wanted(self, offer: Food, rates: Rates) -> Jobs {
   claim result.nurses == @larvae.ceil_div(rates.larvae_per_nurse)
   claim result.nectar_foragers == offer.honey_mg.ceil_div(rates.forager_honey_mg)
+
+  // The 40 mg of pollen for each adult is written out, so that a slip in its constant fails the
+  // proof.
   claim result.pollen_foragers
     == (@larvae * rates.larva_pollen_mg + 40 * @adults - @stores.pollen_mg).clamp(
       0,
@@ -112,7 +115,9 @@ pub fn Census.eggs_wanted(self, offer: Food, gathered: Food, rates: Rates) -> Co
   min(rates.eggs_per_day, min(can_rear, @lives_affordable(offer, rates)))
 }
 
-// The same rule in exact numbers, so that a proof can compare two colonies.
+// The same rule in exact numbers, so that a proof can compare two colonies. One adult in 4 nurses,
+// and a day's budget is a third of the nectar on offer, with the stores spread over 150 days. Those
+// are written out, so that a slip in `adults_per_nurse` or `days_to_spend_stores` fails the proof.
 pub spec fn eggs_due(
   adults: Int,
   honey_mg: Int,
