@@ -1,3 +1,5 @@
+// Tests the sign that warns of a colony dying of old age.
+
 import random
 import ./colony/departure { Departure }
 import ./colony/rates { Rates }

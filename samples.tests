@@ -5,7 +5,7 @@ import ./colony/calendar { Bloom, Calendar }
 import ./colony/rates { Rates }
 import ./colony/spell { LeanSpell }
 import ./colony/units { Food }
-import ./hive { Day, Hive, HiveSize, Population, Start }
+import ./hive { Day, Hive, HiveSize, Population, Question, Start }
 
 pub const kg = 1_000_000
 
@@ -113,6 +113,15 @@ pub const opened_on_day_165 = Start {
   eggs: 1600,
   larvae: 2000,
   pupae: 800,
+}
+
+// What the Rust caller asks for `--harvest 165`.
+pub const one_harvest = Question {
+  harvest_days: [165],
+  limit_ppm: 100_000,
+  spells: [],
+  step_mg: kg,
+  largest_mg: 48 * kg,
 }
 
 pub fn lean_spell(first_day: Int, last_day: Int, percent: Int) -> LeanSpell {

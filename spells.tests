@@ -1,3 +1,5 @@
+// Tests trials in a lean spell.
+
 import random
 import ./colony/calendar { Bloom, Calendar }
 import ./colony/spell { LeanSpell }

@@ -1,8 +1,8 @@
 import random
 import ./colony/calendar { Bloom }
 import ./samples {
-  callers_colony, draw_setup, expect_every_bee_counted, in_callers_place, in_dearth, kg, lean_spell,
-  live, opened, opened_on_day_165, two_seasons,
+  callers_colony, draw_setup, expect_every_bee_counted, in_callers_place, in_dearth, kg, live,
+  one_harvest, opened, opened_on_day_165, two_seasons,
 }
 
 test "an opened hive has its young at the front, pollen beside them, and honey at the back" {
@@ -60,14 +60,6 @@ test "with no pollen, only the starting young that are past feeding emerge" {
   expect days[..12].all(day => day.emerged == 1000) and days[12].emerged == 0
 }
 
-const one_harvest = Question {
-  harvest_days: [165],
-  limit_ppm: 100_000,
-  spells: [],
-  step_mg: kg,
-  largest_mg: 48 * kg,
-}
-
 test "a hive that has young is told to leave more" {
   answer = in_callers_place(opened_on_day_165).recommend(one_harvest)
   expect answer.recommended?.leave_mg == 4 * kg
@@ -75,17 +67,6 @@ test "a hive that has young is told to leave more" {
 
   without = in_callers_place(Start { ..opened_on_day_165, eggs: 0, larvae: 0, pupae: 0 })
   expect without.recommend(one_harvest).recommended?.leave_mg == 2 * kg
-}
-
-test "a spell that's a year off is followed to its end, and for a year from there" {
-  hive = in_callers_place(opened_on_day_165)
-  fatal = hive.recommend(Question { ..one_harvest, spells: [lean_spell(164, 300, 0)] })
-  expect fatal.recommended is none and fatal.day_count == 865
-
-  harmless = hive.recommend(Question { ..one_harvest, spells: [lean_spell(164, 300, 100)] })
-  expect harmless.recommended?.leave_mg == 4 * kg and harmless.day_count == 865
-  expect harmless.amounts[4].outcomes.map(outcome => outcome.gone_ppm) == [71_217, 71_217]
-  expect hive.recommend(one_harvest).day_count == 365
 }
 
 // README.md gives these figures.

@@ -1,8 +1,6 @@
 import random
-import ./colony/calendar { Bloom, Calendar }
-import ./colony/rates { Percent, Rates }
-import ./colony/units { Food, Mg }
-import ./hive { Bees, Hive, HiveSize, Start, Trial, Visit }
+import ./colony/calendar { Bloom }
+import ./colony/rates { Percent }
 import ./samples { colony_in_dearth, draw_setup, kg, live, new_colony }
 
 // A colony that has been left alone for its first year.
