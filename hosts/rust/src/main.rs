@@ -1,9 +1,10 @@
 //! Raises a colony on pooled flowering notes, and compares ways of harvesting it or says how much
 //! honey to leave.
+mod days;
 mod notes;
 mod options;
 
-use notes::days_between;
+use days::days_between;
 use std::{env, error::Error, fs, process::ExitCode};
 use stet_hive::{
     Calendar, CombView, Day, Hive, HiveSize, LeanSpell, Question, Rates, Recommendation, Start, Swarming,

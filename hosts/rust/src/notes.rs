@@ -1,8 +1,7 @@
 //! Pools the beekeepers' flowering notes into one bloom for each flowering of each plant.
+use crate::days::{self, days_between, wrap, YEAR};
 use std::collections::{BTreeMap, BTreeSet};
 use stet_hive::Bloom;
-
-const YEAR: i64 = 365;
 
 /// Reads lines of `keeper,plant,first,peak,last,honey,pollen`. Notes of one flowering are averaged.
 /// Names that differ only in capitals are one plant, which is spelled as in its first note.
@@ -33,9 +32,9 @@ fn parse(line: &str) -> Result<Bloom, String> {
     };
     let note = Bloom {
         plant: name(plant)?,
-        first_day: day(first)?,
-        peak_day: day(peak)?,
-        last_day: day(last)?,
+        first_day: days::parse(first)?,
+        peak_day: days::parse(peak)?,
+        last_day: days::parse(last)?,
         honey_mg: milligrams(honey)?,
         pollen_mg: milligrams(pollen)?,
     };
@@ -55,14 +54,6 @@ fn name(field: &str) -> Result<String, String> {
     }
 }
 
-pub fn day(field: &str) -> Result<i64, String> {
-    field
-        .parse()
-        .ok()
-        .filter(|day| (1..=YEAR).contains(day))
-        .ok_or(format!("{field:?} isn't a day of the year"))
-}
-
 fn milligrams(grams: &str) -> Result<i64, String> {
     let grams: i64 = grams
         .parse()
@@ -70,10 +61,6 @@ fn milligrams(grams: &str) -> Result<i64, String> {
         .filter(|grams| (0..=1_000_000).contains(grams))
         .ok_or(format!("{grams:?} isn't from 0 to 1000000 grams"))?;
     Ok(grams * 1000)
-}
-
-pub fn days_between(from: i64, to: i64) -> i64 {
-    (to - from).rem_euclid(YEAR)
 }
 
 /// Splits one plant's notes into flowerings, and averages each.
@@ -116,7 +103,6 @@ fn start_of_peaks(notes: &[Bloom]) -> i64 {
 /// Peaks are counted forward from `start`, so that 30 December and 3 January can give 1 January.
 fn average(notes: &[Bloom], start: i64) -> Bloom {
     let mean = |of: &dyn Fn(&Bloom) -> i64| notes.iter().map(of).sum::<i64>() / notes.len() as i64;
-    let wrap = |day: i64| (day - 1).rem_euclid(YEAR) + 1;
     let peak = start + mean(&|note| days_between(start, note.peak_day));
     Bloom {
         plant: notes[0].plant.clone(),

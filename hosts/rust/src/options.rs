@@ -1,5 +1,5 @@
 //! Reads the options that follow the notes.
-use crate::{notes::day, MG_PER_KG, PPM_PER_PERCENT};
+use crate::{days, MG_PER_KG, PPM_PER_PERCENT};
 use stet_hive::{LeanSpell, Question};
 
 /// Returns the question that the options ask, or none if there are no options.
@@ -13,7 +13,7 @@ pub fn question(options: &[String]) -> Result<Option<Question>, String> {
         let name = pair[0].as_str();
         let value = pair.get(1).ok_or(format!("{name} needs a value"));
         match name {
-            "--harvest" if harvest_days.is_none() => harvest_days = Some(days(value?)?),
+            "--harvest" if harvest_days.is_none() => harvest_days = Some(day_list(value?)?),
             "--risk" if risk_percent.is_none() => risk_percent = Some(percent(value?)?),
             "--harvest" | "--risk" => return Err(format!("{name} is given twice")),
             "--lean" if spells.len() < 4 => spells.push(spell(value?)?),
@@ -30,8 +30,8 @@ pub fn question(options: &[String]) -> Result<Option<Question>, String> {
     }))
 }
 
-fn days(text: &str) -> Result<Vec<i64>, String> {
-    let days: Vec<i64> = text.split(',').map(day).collect::<Result<_, _>>()?;
+fn day_list(text: &str) -> Result<Vec<i64>, String> {
+    let days: Vec<i64> = text.split(',').map(days::parse).collect::<Result<_, _>>()?;
     if days.len() > 12 {
         return Err("give at most 12 harvest days".into());
     }
@@ -40,9 +40,9 @@ fn days(text: &str) -> Result<Vec<i64>, String> {
 
 fn spell(text: &str) -> Result<LeanSpell, String> {
     let misshapen = || format!("{text:?} isn't a spell such as 346-110:25");
-    let (days, share) = text.split_once(':').ok_or_else(misshapen)?;
-    let (first, last) = days.split_once('-').ok_or_else(misshapen)?;
-    Ok(LeanSpell { first_day: day(first)?, last_day: day(last)?, percent: percent(share)? })
+    let (stretch, share) = text.split_once(':').ok_or_else(misshapen)?;
+    let (first, last) = stretch.split_once('-').ok_or_else(misshapen)?;
+    Ok(LeanSpell { first_day: days::parse(first)?, last_day: days::parse(last)?, percent: percent(share)? })
 }
 
 fn percent(text: &str) -> Result<i64, String> {
