@@ -11,7 +11,7 @@ use stet_hive::{
     Visit, Visited,
 };
 
-type Outcome<T> = Result<T, Box<dyn Error>>;
+type Fallible<T> = Result<T, Box<dyn Error>>;
 
 const USAGE: &str =
     "usage: apiary NOTES.csv [--harvest DAY,DAY... [--risk PERCENT] [--lean FIRST-LAST:PERCENT]...]";
@@ -43,7 +43,7 @@ fn main() -> ExitCode {
     }
 }
 
-fn run(path: &str, question: Option<Question>) -> Outcome<()> {
+fn run(path: &str, question: Option<Question>) -> Fallible<()> {
     let calendar = Calendar::new(&notes::pool(&fs::read_to_string(path)?)?)?;
     let start = Start::with_defaults(MARCH_1, 8000);
     let mut hive = Hive::new(&calendar, &HiveSize::with_defaults(), &Rates::with_defaults(), &start)?;
@@ -54,7 +54,7 @@ fn run(path: &str, question: Option<Question>) -> Outcome<()> {
     }
 }
 
-fn show_first_year(hive: &mut Hive, calendar: &Calendar) -> Outcome<()> {
+fn show_first_year(hive: &mut Hive, calendar: &Calendar) -> Fallible<()> {
     println!("A swarm's first year, with no harvest");
     println!("(o young, : pollen, + honey, # ripe, - mostly empty, . bare bar)\n");
     println!("day  adults  honey kg  combs                     in flower, and signs");
@@ -80,7 +80,7 @@ fn show_first_year(hive: &mut Hive, calendar: &Calendar) -> Outcome<()> {
     Ok(())
 }
 
-fn compare_plans(hive: &Hive) -> Outcome<()> {
+fn compare_plans(hive: &Hive) -> Fallible<()> {
     println!("\nIts second year, with a harvest for each rainy season");
     let timings = TIMINGS.map(|(name, [first, second])| format!("{name} is days {first} and {second}"));
     println!("({}, whatever the notes say)\n", timings.join(", "));
@@ -96,14 +96,14 @@ fn compare_plans(hive: &Hive) -> Outcome<()> {
                 kg(trial.rebuilding.honey_mg),
                 kg(trial.lowest_honey_mg),
                 trial.swarms,
-                trial.gone_ppm as f64 / 10_000.0,
+                trial.gone_ppm as f64 / PPM_PER_PERCENT as f64,
             );
         }
     }
     Ok(())
 }
 
-fn recommend(hive: &Hive, question: &Question) -> Outcome<()> {
+fn recommend(hive: &Hive, question: &Question) -> Fallible<()> {
     let answer = hive.recommend(question)?;
     let today = hive.today()?;
     println!("\nHow much to leave, following the colony for {} days from day {today}", answer.day_count);
