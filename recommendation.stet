@@ -79,7 +79,7 @@ export fn Hive.recommend(self, question: Question) -> Recommendation {
       and amount.is_safe == amount.is_within(question.limit_ppm)
   }
 
-  // **No spell is cut short.** Each of its days is followed, and so is a year from that morning.
+  // No spell is cut short. Each of its days is followed, and so is a year from that morning.
   claim every spell in question.spells {
     every ahead: Count {
       if spell.is_on(@today, ahead) { ahead + 365 <= result.day_count }

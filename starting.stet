@@ -62,7 +62,7 @@ export fn Hive.new(calendar: Calendar, size: HiveSize, rates: Rates, start: Star
   // **No bee from nowhere.**
   claim if succeeds { result.adults.total() == start.adults }
 
-  // **The young that I gave.** They're refused only if they outnumber the starting cells.
+  // The young are those that were given, and are refused only if they outnumber the starting cells.
   spec given = start.eggs + start.larvae + start.pupae
   claim (fails :young_overflow)
     == (start.combs <= size.bars and given > start.combs * size.cells_per_comb)
@@ -76,7 +76,7 @@ export fn Hive.new(calendar: Calendar, size: HiveSize, rates: Rates, start: Star
     }
   }
 
-  // **No early emergence.** None is older than its place in its stage makes it. From here on,
+  // So that none emerges early, none is older than its place in its stage makes it. From here on,
   // `live_day` ages them a day at a time, and lets only the fully grown emerge.
   claim if succeeds {
     every age in 0..result.combs.growing_days {

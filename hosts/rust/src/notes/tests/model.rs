@@ -1,4 +1,5 @@
-//! A slow model of README.md's rules, which works on sets of days and shares no code with `pool`.
+//! A slow model of the rules in README.md and NOTES.md. It works on sets of days, and shares no code
+//! with `pool`.
 use super::{bloom, sorted, Figures};
 use std::collections::BTreeSet;
 use stet_hive::Bloom;
