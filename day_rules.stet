@@ -169,7 +169,7 @@ spec fn Hive.eggs_due_on(self, day: Day, offer: Food) -> Int {
 
 spec fn Day.keeps_rules_of_swarming(self, dawn: Hive, dusk: Hive) -> Bool {
   @swarming == dusk.swarming
-    // **A starving day** has no queen cells and no swarm, and nor has one when any young died.
+    // **A starving day** has no queen cells and no swarm, and nor does a day when young died.
     and (if dawn.would_starve(@gathered) or @young_lost > 0 {
       @swarm is none and @swarming is not :queen_cells(_)
     })
